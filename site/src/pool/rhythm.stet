@@ -1,0 +1,57 @@
+// Fits each wave's rhythm to the loop, so that all of them repeat together. Time is counted in
+// whole frames, which leaves no rounding to open a seam.
+
+pub const frames_per_second = 30
+
+// A faster wave would flicker, since it would have fewer than 20 frames to a cycle.
+const most_cycles_per_minute = 90
+
+pub type LoopSeconds = Int where 2 <= it <= 30
+
+// The rhythm that someone asks for, in cycles a minute.
+pub type Tempo = Int where 1 <= it <= most_cycles_per_minute
+
+pub fn frame_count(seconds: LoopSeconds) -> Int { seconds * frames_per_second }
+
+// A wave has to move, and mustn't flicker.
+spec fn is_allowed(cycles: Int, seconds: Int) -> Bool {
+  cycles >= 1 and cycles * 60 <= 90 * seconds
+}
+
+// How far a count is from the one that was asked for, in sixtieths of a cycle.
+spec fn miss(cycles: Int, tempo: Int, seconds: Int) -> Int {
+  max(cycles * 60 - tempo * seconds, tempo * seconds - cycles * 60)
+}
+
+// The allowed count of cycles that's nearest the one asked for. A tie goes to the slower count.
+pub fn cycles_per_loop(tempo: Tempo, seconds: LoopSeconds) -> Int {
+  claim is_allowed(result, seconds)
+  claim every other: Int {
+    if is_allowed(other, seconds) { miss(result, tempo, seconds) <= miss(other, tempo, seconds) }
+  }
+
+  claim every slower in 1..result { miss(result, tempo, seconds) < miss(slower, tempo, seconds) }
+
+  nearest = (tempo * seconds + 29) / 60
+  nearest.clamp(1, most_cycles_per_minute * seconds / 60)
+}
+
+// How far through its cycle a wave is at a frame, where a whole cycle is `frame_count(seconds)`.
+pub fn phase(tempo: Tempo, seconds: LoopSeconds, frame: u16) -> Int {
+  claim 0 <= result < frame_count(seconds)
+
+  cycles_per_loop(tempo, seconds) * Int(frame) % frame_count(seconds)
+}
+
+// One loop later, every wave is exactly where it was.
+pub proof fn phase_repeats(tempo: Tempo, seconds: LoopSeconds, frame: u16, later: u16) {
+  require later == frame + frame_count(seconds)
+  claim phase(tempo, seconds, later) == phase(tempo, seconds, frame)
+}
+
+// No wave ever jumps. The step from the last frame to the first is the same as every other step.
+pub proof fn phase_never_jumps(tempo: Tempo, seconds: LoopSeconds, frame: u16, next: u16) {
+  require frame < frame_count(seconds), next == (frame + 1) % frame_count(seconds)
+  claim phase(tempo, seconds, next)
+    == (phase(tempo, seconds, frame) + cycles_per_loop(tempo, seconds)) % frame_count(seconds)
+}
