@@ -1,0 +1,52 @@
+// Everything that someone chooses about a pool. Lengths are in centimeters. Angles are in degrees,
+// and a direction goes clockwise from the top of the picture.
+import ./rhythm { LoopSeconds, Tempo }
+
+pub const most_ripples = 8
+
+// A position across or down the picture, in thousandths, so that it suits every shape.
+pub type Place = Int where 0 <= it <= 1000
+pub type Direction = Int where 0 <= it < 360
+pub type Wavelength = Int where 8 <= it <= 60
+pub type Strength = Int where 1 <= it <= 100
+pub type Reach = Int where 20 <= it <= 160
+pub type Depth = Int where 20 <= it <= 300 and it % 5 == 0
+pub type SunHeight = Int where 30 <= it <= 90
+
+// Rings spread from a point, and a swell's straight crests roll along its heading.
+pub table Kind | label: Str {
+  rings        | "Rings"
+  swell        | "Swell"
+}
+
+pub table Shape | label: Str | width: Size | height: Size {
+  wide          | "16:9"     | 160         | 90
+  laptop        | "16:10"    | 160         | 100
+  ultrawide     | "21:9"     | 210         | 90
+  phone         | "Phone"    | 90          | 200
+}
+
+pub data Ripple {
+  x: Place,
+  y: Place,
+  kind: Kind = :rings,
+  wavelength: Wavelength = 24,
+  strength: Strength = 50,
+  tempo: Tempo = 20,
+  reach: Reach = 100,
+  heading: Direction = 120,
+  is_on: Bool = true,
+}
+
+pub type Ripples = List<Ripple> where it.size <= most_ripples
+
+pub data Scene {
+  ripples: Ripples = [],
+  depth: Depth = 120,
+  sun_height: SunHeight = 70,
+  sun_direction: Direction = 315,
+  seconds: LoopSeconds = 12,
+  shape: Shape = :wide,
+}
+
+pub fn Scene.is_calm(self) -> Bool { @ripples.all(ripple => not ripple.is_on) }
