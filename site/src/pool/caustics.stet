@@ -1,0 +1,74 @@
+// Gathers the bent sunlight on the floor. The light above each pixel is a beam, which is bright
+// where the ripples squeeze it and dim where they spread it.
+import ./field { Zoom, steps_per_pixel }
+import ./floor { Floor, Span, sunlight }
+import ./refraction { Mesh }
+import ./scene { Scene }
+import ./surface
+
+// The wildest water would spread a beam over hundreds of pixels, and take seconds to draw.
+const widest_beam = 5 * steps_per_pixel
+
+// Where a beam lands along one axis, given how far three of its corners have moved that way: its
+// first, the next one along the axis, and the one beside the first. It's as long as the longer of
+// those two edges, so that beams which have been twisted leave no gaps.
+inline fn landing(pixel: Int, first: Int, next: Int, beside: Int) -> Span {
+  claim if first == 0 and next == 0 and beside == 0 { result.is_pixel(pixel) }
+
+  longer_edge = max((steps_per_pixel + next - first).abs(), (beside - first).abs())
+  length = longer_edge.clamp(1, widest_beam)
+  start = pixel * steps_per_pixel + (steps_per_pixel + next + beside - length).floor_div(2)
+  Span { start, end: start + length }
+}
+
+fn gather_row(edit floor: Floor, mesh: Mesh, y: Int, zoom: Zoom) {
+  require 0 <= y < floor.rows.size
+  claim floor.width == old floor.width and floor.rows.size == old floor.rows.size
+  claim floor.total() == old floor.total() + floor.width * sunlight
+  spec is_even = mesh.is_flat() and old floor.is_lit_before(0, y)
+  claim if is_even { floor.is_lit_before(0, y + 1) }
+
+  (across, across_below) = (mesh.across.row(y, zoom), mesh.across.row(y + 1, zoom))
+  (down, down_below) = (mesh.down.row(y, zoom), mesh.down.row(y + 1, zoom))
+  for x in 0..floor.width {
+    invariant if is_even { floor.is_lit_before(x, y) }
+
+    floor.shine(
+      landing(x, across[x], across[x + 1], across_below[x]),
+      landing(y, down[x], down_below[x], down[x + 1]),
+    )
+  }
+}
+
+pub fn gather(mesh: Mesh, zoom: Zoom) -> Floor {
+  claim result.width == mesh.across.width * zoom and result.rows.size == mesh.across.height * zoom
+  claim result.total() == result.width * result.rows.size * sunlight
+  claim if mesh.is_flat() { result.is_lit_by(sunlight) }
+
+  var floor = Floor.dark(mesh.across.width * zoom, mesh.across.height * zoom)
+  for y in 0..floor.rows.size {
+    invariant if mesh.is_flat() { floor.is_lit_before(0, y) }
+
+    gather_row(edit floor, mesh, y, zoom)
+  }
+
+  floor.soften()
+  floor
+}
+
+pub data Lighting { mesh: Mesh, floor: Floor }
+
+// The light at one frame of the loop. Every picture is painted from this.
+pub fn light(scene: Scene, frame: u16, zoom: Zoom) -> Lighting {
+  spec floor = result.floor
+  claim floor.width == scene.shape.width * zoom and floor.rows.size == scene.shape.height * zoom
+
+  // Ripples redistribute the light without adding any, or losing any.
+  claim floor.total() == floor.width * floor.rows.size * sunlight
+
+  // With all ripples off, the floor is lit evenly.
+  claim if (every ripple in scene.ripples { not ripple.is_on }) { floor.is_lit_by(sunlight) }
+
+  mesh = refraction.bend(scene, surface.slopes(scene, frame))
+  Lighting { floor: gather(mesh, zoom), mesh }
+}
