@@ -26,6 +26,23 @@ pub table Shape | label: Str | width: Size | height: Size {
   phone         | "Phone"    | 90          | 200
 }
 
+// Each tile is somewhere between `pale` and `deep`. A `lane` is a dark stripe down the middle.
+pub table Glaze | label: Str | pale: Int | deep: Int | grout: Int | lane: Int? {
+  aqua          | "Aqua"     | 0x74e4f0  | 0x44c8e8  | 0xa8f4f8   | none
+  lido          | "Lido"     | 0xc4f4ff  | 0xb0e8fc  | 0x68acd0   | 0x3060a8
+  cobalt        | "Cobalt"   | 0x3488e4  | 0x1c58c4  | 0x4488d0   | none
+  jade          | "Jade"     | 0x54c8a4  | 0x249c88  | 0x30706a   | none
+  sand          | "Sand"     | 0xf8f8dc  | 0xe8e8c8  | 0xa8bca8   | none
+  rose          | "Rose"     | 0xffc4c0  | 0xf89ca8  | 0xffe8e0   | none
+  slate         | "Slate"    | 0x305078  | 0x203858  | 0x101c30   | none
+}
+
+pub table TileSize | label: Str | millimeters: Int {
+  mosaic           | "Mosaic"   | 25
+  small            | "Small"    | 50
+  large            | "Large"    | 100
+}
+
 pub data Ripple {
   x: Place,
   y: Place,
@@ -47,6 +64,8 @@ pub data Scene {
   sun_direction: Direction = 315,
   seconds: LoopSeconds = 12,
   shape: Shape = :wide,
+  glaze: Glaze = :aqua,
+  tile_size: TileSize = :small,
 }
 
 pub fn Scene.is_calm(self) -> Bool { @ripples.all(ripple => not ripple.is_on) }

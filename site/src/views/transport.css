@@ -1,0 +1,37 @@
+.transport {
+  display: flex;
+  flex-wrap: wrap;
+  align-items: center;
+  justify-content: center;
+  gap: 0.5rem 0.75rem;
+  font-variant-numeric: tabular-nums;
+}
+
+input {
+  flex: 1 1 9rem;
+  width: auto;
+}
+
+.clock {
+  min-width: 4.75rem;
+  color: var(--muted-foreground);
+  text-align: end;
+}
+
+.meter {
+  display: grid;
+  grid-template-columns: repeat(3, 4rem);
+  gap: 0;
+  margin: 0 0 0 0.75rem;
+  line-height: 1.25;
+  text-align: center;
+}
+
+dt {
+  color: var(--muted-foreground);
+  font-size: 0.7rem;
+}
+
+dd {
+  margin: 0;
+}
