@@ -2,7 +2,7 @@
 // where the ripples squeeze it and dim where they spread it.
 import ./field { Zoom, steps_per_pixel }
 import ./floor { Floor, Span, sunlight }
-import ./refraction { Mesh }
+import ./refraction { Mesh, Shifts }
 import ./scene { Scene }
 import ./surface
 
@@ -21,21 +21,19 @@ inline fn landing(pixel: Int, first: Int, next: Int, beside: Int) -> Span {
   Span { start, end: start + length }
 }
 
-fn gather_row(edit floor: Floor, mesh: Mesh, y: Int, zoom: Zoom) {
+fn gather_row(edit floor: Floor, y: Int, top: Shifts, bottom: Shifts) {
   require 0 <= y < floor.rows.size
   claim floor.width == old floor.width and floor.rows.size == old floor.rows.size
   claim floor.total() == old floor.total() + floor.width * sunlight
-  spec is_even = mesh.is_flat() and old floor.is_lit_before(0, y)
+  spec is_even = top.are_zero() and bottom.are_zero() and old floor.is_lit_before(0, y)
   claim if is_even { floor.is_lit_before(0, y + 1) }
 
-  (across, across_below) = (mesh.across.row(y, zoom), mesh.across.row(y + 1, zoom))
-  (down, down_below) = (mesh.down.row(y, zoom), mesh.down.row(y + 1, zoom))
   for x in 0..floor.width {
     invariant if is_even { floor.is_lit_before(x, y) }
 
     floor.shine(
-      landing(x, across[x], across[x + 1], across_below[x]),
-      landing(y, down[x], down_below[x], down[x + 1]),
+      landing(x, top.across[x], top.across[x + 1], bottom.across[x]),
+      landing(y, top.down[x], bottom.down[x], top.down[x + 1]),
     )
   }
 }
@@ -46,10 +44,13 @@ pub fn gather(mesh: Mesh, zoom: Zoom) -> Floor {
   claim if mesh.is_flat() { result.is_lit_by(sunlight) }
 
   var floor = Floor.dark(mesh.across.width * zoom, mesh.across.height * zoom)
+  var top = mesh.row(0, zoom)
   for y in 0..floor.rows.size {
-    invariant if mesh.is_flat() { floor.is_lit_before(0, y) }
+    invariant if mesh.is_flat() { top.are_zero() and floor.is_lit_before(0, y) }
 
-    gather_row(edit floor, mesh, y, zoom)
+    bottom = mesh.row(y + 1, zoom)
+    gather_row(edit floor, y, top, bottom)
+    top = bottom
   }
 
   floor.soften()

@@ -6,6 +6,7 @@ pub type Zoom = Int where 1 <= it <= 32
 pub const units_per_centimeter = 1 << 16
 pub const steps_per_pixel = 1 << 8
 const whole_weight = 1 << 16
+const weighted_units_per_step = whole_weight * units_per_centimeter / steps_per_pixel
 
 // The knots go row by row, in `units_per_centimeter`.
 pub data Field { width: Size, height: Size, knots: List<Int> }
@@ -22,7 +23,8 @@ fn weights(offset: Int, zoom: Zoom) -> [Int; 4] {
   [first, second, whole_weight - first - second - fourth, fourth]
 }
 
-// The field where each column of knots crosses pixel row `y`, from column -1 to column `width + 2`.
+// The field where each column of knots crosses pixel row `y`, times `whole_weight`. There's a spare
+// column on the left, and three on the right.
 fn Field.crossings(self, y: Int, zoom: Zoom) -> List<Int> {
   claim if @is_zero() {
     every value in result { value == 0 }
@@ -46,15 +48,14 @@ pub fn Field.row(self, y: Int, zoom: Zoom) -> List<Int> {
     every value in result { value == 0 }
   }
 
-  crossings = @crossings(y, zoom)
+  crossings = @crossings(y, zoom).map(value => value * zoom / whole_weight)
+  blends = List.filled_by(zoom, offset => weights(offset, zoom))
   var values = List.filled((@width + 1) * zoom, 0)
-  for offset in 0..zoom {
-    [a, b, c, d] = weights(offset, zoom)
-    for column in 0..=@width {
-      near = crossings[column..column + 4]
-      blend =
-        (a * near[0] + b * near[1] + c * near[2] + d * near[3]) / (whole_weight * whole_weight)
-      values[column * zoom + offset] = blend * zoom / (units_per_centimeter / steps_per_pixel)
+  for column in 0..=@width {
+    [a, b, c, d, ..] = crossings[column..] else panic("there are crossings to spare")
+    for offset, blend in blends {
+      sum = a * blend[0] + b * blend[1] + c * blend[2] + d * blend[3]
+      values[column * zoom + offset] = sum.floor_div(weighted_units_per_step)
     }
   }
 

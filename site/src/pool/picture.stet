@@ -68,13 +68,13 @@ fn paint(scene: Scene, lighting: Lighting, zoom: Zoom) -> List<u8> {
   for y, greens in rows {
     reds = rows[wrap(y + below, rows.size)]
     blues = rows[wrap(y - below, rows.size)]
-    (across, down) = (lighting.mesh.across.row(y, zoom), lighting.mesh.down.row(y, zoom))
+    shifts = lighting.mesh.row(y, zoom)
     for x, green in greens {
       (red, blue) = (reds[wrap(x + right, width)], blues[wrap(x - right, width)])
       direct = sun.filtered_by(Color { red: suns(red), green: suns(green), blue: suns(blue) })
       tile = tiling.color_at(
-        x * steps_per_pixel + across[x] / sway_divisor,
-        y * steps_per_pixel + down[x] / sway_divisor,
+        x * steps_per_pixel + shifts.across[x] / sway_divisor,
+        y * steps_per_pixel + shifts.down[x] / sway_divisor,
       )
       put(edit pixels, y * width + x, lit(tile, direct, shade))
     }

@@ -1,5 +1,5 @@
 // Bends a mesh of sunlight through the water's surface, by Snell's law.
-import ./field { Field, units_per_centimeter }
+import ./field { Field, Zoom, units_per_centimeter }
 import ./scene { Scene }
 import ./vector { Vector }
 
@@ -12,6 +12,19 @@ const blue_index = 1.34
 pub data Mesh { across: Field, down: Field }
 
 pub fn Mesh.is_flat(self) -> Bool { @across.is_zero() and @down.is_zero() }
+
+// How far the light has moved at each pixel of a row, in `steps_per_pixel`.
+pub data Shifts { across: List<Int>, down: List<Int> }
+
+pub fn Shifts.are_zero(self) -> Bool {
+  @across.all(shift => shift == 0) and @down.all(shift => shift == 0)
+}
+
+pub fn Mesh.row(self, y: Int, zoom: Zoom) -> Shifts {
+  claim if @is_flat() { result.are_zero() }
+
+  Shifts { across: @across.row(y, zoom), down: @down.row(y, zoom) }
+}
 
 // The way that sunlight travels, as a unit vector.
 type Ray { sideways: Vector, downward: F64 }
