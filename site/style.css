@@ -4,6 +4,7 @@
 
 :root {
   --font-size: 14px;
+  --sun: #ffd98a;
 }
 
 body {
@@ -33,6 +34,10 @@ body {
 h1 {
   margin: 0;
   font: italic 400 1.6rem/1.3 "Iowan Old Style", Palatino, Georgia, serif;
+}
+
+.toolbar {
+  --gap: 0.25rem;
 }
 
 main {

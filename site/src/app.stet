@@ -1,4 +1,7 @@
 import site
+import widgets/toasts
+import widgets/tooltips
+import ./views/toolbar { Toolbar }
 import ./views/stage { Stage }
 import ./views/transport { Transport }
 
@@ -8,10 +11,13 @@ view Page() {
   <div class="app dark">
     <header>
       <h1>"Light on the Pool Floor"</h1>
+      <Toolbar/>
     </header>
     <main>
       <Stage/>
       <Transport/>
     </main>
+    <toasts.ToastList/>
+    <tooltips.Tooltips/>
   </div>
 }

@@ -17,6 +17,44 @@ canvas {
   border-radius: 12px;
   background: #17667c;
   box-shadow: 0 12px 48px #0007;
+  cursor: crosshair;
+}
+
+.marker {
+  position: absolute;
+  display: grid;
+  place-content: center;
+  width: 30px;
+  height: 30px;
+  min-height: 0;
+  padding: 0;
+  translate: -50% -50%;
+  border: 1.5px solid #fffc;
+  border-radius: 50%;
+  background: #06222ea8;
+  color: white;
+  font-weight: 600;
+  cursor: grab;
+  touch-action: none;
+  user-select: none;
+}
+
+.marker.chosen {
+  background: var(--sun);
+  color: #2a1e00;
+  box-shadow: 0 0 0 5px #06222e55;
+}
+
+.marker.off {
+  border-style: dashed;
+  opacity: 0.65;
+}
+
+.heading {
+  position: absolute;
+  inset: -13px;
+  background: white;
+  clip-path: polygon(50% 0, 62% 16%, 38% 16%);
 }
 
 .notice {

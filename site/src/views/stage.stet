@@ -1,21 +1,74 @@
-// The pool itself.
+// The pool itself, with a marker for each source of ripples.
 import browser
 import ../player
+import ../pool/scene { Ripple }
+import ../sources
 import ../studio
 
 pub view Stage() {
   shape = studio.scene.shape
 
   <div class="stage" style.--ratio={F64(shape.width) / F64(shape.height)}>
-    <div class="pool">
+    <div
+      class="pool"
+      on.pointermove={sources.drag(event)}
+      on.pointerup={sources.release(event)}
+      on.pointercancel={sources.cancel_drag(event)}
+    >
       <canvas
         role="img"
         aria-label="Light on the pool floor"
+        on.click={sources.add_at(event)}
         on.mount={await player.show_on(element)}
       ></canvas>
+      for index, ripple in studio.scene.ripples key index {
+        <Marker index={index} ripple={ripple}/>
+      }
       if player.has_failed {
         <p class="notice" role="alert">"The pool couldn't be drawn. Try reloading the page."</p>
+      } else if studio.scene.is_calm() {
+        <p class="notice">"Calm water lights the floor evenly. Click it to start a ripple."</p>
+      } else if studio.gesture == 0 {
+        <p class="notice wide-only">
+          "Click the water to add a ripple, or drag a number to move one."
+        </p>
       }
     </div>
   </div>
+}
+
+view Marker(index: Int, ripple: Ripple) {
+  // With its own `on.pointermove`, the marker follows a pointer that has left the picture.
+  <button
+    class="marker plain"
+    class.chosen={index == sources.chosen}
+    class.off={not ripple.is_on}
+    style.left="{F64(ripple.x) / 10.0}%"
+    style.top="{F64(ripple.y) / 10.0}%"
+    aria-label="Move ripple {index + 1}"
+    on.focus={sources.choose(index)}
+    on.pointerdown={sources.grab(index, event)}
+    on.pointermove={}
+    on.keydown={press(index, event)}
+  >
+    "{index + 1}"
+    if ripple.kind == :swell {
+      <span class="heading" style.rotate="{ripple.heading}deg"></span>
+    }
+  </button>
+}
+
+fn press(index: Int, event: KeyEvent) {
+  sources.choose(index)
+  match event.key {
+    "ArrowLeft" => sources.nudge(-10, 0)
+    "ArrowRight" => sources.nudge(10, 0)
+    "ArrowUp" => sources.nudge(0, -10)
+    "ArrowDown" => sources.nudge(0, 10)
+    "Delete" | "Backspace" if not event.repeat => sources.remove_chosen()
+    "Escape" => return studio.revert()
+    else => return
+  }
+
+  event.prevent_default()
 }

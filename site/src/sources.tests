@@ -1,0 +1,100 @@
+import test_tabs { BrowserTab, css }
+import ./helpers { glimpse, open_paused, pool }
+
+with test_tabs
+
+// Where a marker's middle is, in hundredths of the picture.
+fn spot(tab: BrowserTab, number: Int) -> (Int, Int) {
+  (water, marker) = (tab.bounding_box(pool()), tab.bounding_box("Move ripple {number}"))
+  x = (marker.x + marker.width / 2.0 - water.x) / water.width
+  y = (marker.y + marker.height / 2.0 - water.y) / water.height
+  ((x * 100.0).round().to_int_clamped(), (y * 100.0).round().to_int_clamped())
+}
+
+fn point(tab: BrowserTab, x: F64, y: F64) {
+  water = tab.bounding_box(pool())
+  tab.point_at(pool(), water.width * x / 100.0, water.height * y / 100.0)
+}
+
+fn start_drag(tab: BrowserTab, number: Int) {
+  tab.hover("Move ripple {number}")
+  tab.pointer_down()
+  point(tab, 40.0, 50.0)
+}
+
+test "a click on the water adds a ripple there, and a double click adds only one" {
+  tab = open_paused()
+  before = glimpse(tab)
+  point(tab, 90.0, 60.0)
+  tab.double_click(pool())
+  expect tab.count(css(".marker")) == 5 and spot(tab, 5) == (90, 60)
+  expect tab.texts(css(".marker.chosen")) == ["5"]
+  expect glimpse(tab) != before
+  tab.click("Undo")
+  expect tab.texts(css(".marker.chosen")) == ["4"]
+  expect glimpse(tab) == before
+}
+
+test "a ninth ripple is refused, with a reason" {
+  tab = open_paused()
+  for column in 1..=5 {
+    point(tab, 10.0 * F64(column), 50.0)
+    tab.pointer_down()
+    tab.pointer_up()
+  }
+
+  expect tab.count(css(".marker")) == 8
+  expect tab.is_visible("A pool holds 8 ripples. Remove one to add another.")
+}
+
+test "a drag stops at the edge, ends when it's let go, and is one step to undo" {
+  tab = open_paused()
+  start_drag(tab, 2)
+  expect spot(tab, 2) == (40, 50)
+  point(tab, 110.0, 30.0)
+  tab.pointer_up()
+  point(tab, 10.0, 10.0)
+  expect spot(tab, 2) == (100, 30)
+  tab.click("Undo")
+  expect spot(tab, 2) == (78, 22) and tab.is_disabled("Undo")
+  tab.click("Redo")
+  expect spot(tab, 2) == (100, 30)
+}
+
+test "a click on a marker chooses it and changes nothing" {
+  tab = open_paused()
+  tab.click("Move ripple 3")
+  expect tab.texts(css(".marker.chosen")) == ["3"] and tab.is_disabled("Undo")
+}
+
+test "a drag that's interrupted puts the ripple back" {
+  tab = open_paused()
+  start_drag(tab, 1)
+  tab.press("escape")
+  point(tab, 60.0, 50.0)
+  tab.pointer_up()
+  expect spot(tab, 1) == (19, 28)
+
+  tab.finger_down("Move ripple 1", 15.0, 15.0)
+  tab.finger_move(pool(), 300.0, 200.0)
+  expect spot(tab, 1) != (19, 28)
+  tab.cancel_touch()
+  expect spot(tab, 1) == (19, 28) and tab.is_disabled("Undo")
+}
+
+test "deleting a ripple in the middle of a drag leaves the others alone" {
+  tab = open_paused()
+  start_drag(tab, 1)
+  tab.press("delete")
+  point(tab, 60.0, 50.0)
+  tab.pointer_up()
+  expect tab.count(css(".marker")) == 3 and spot(tab, 1) == (78, 22)
+}
+
+test "the arrow keys move the marker that has the focus" {
+  tab = open_paused()
+  tab.press_in("Move ripple 2", "left")
+  tab.press("down")
+  tab.press("down")
+  expect spot(tab, 2) == (77, 24) and spot(tab, 1) == (19, 28)
+}
