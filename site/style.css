@@ -5,10 +5,12 @@
 :root {
   --font-size: 14px;
   --sun: #ffd98a;
-}
-
-body {
-  background: #08171e;
+  --background: #08171e;
+  --card: #0e252f;
+  --popover: #0e252f;
+  --muted: #15303c;
+  --secondary: #173542;
+  --accent: #173542;
 }
 
 .app {
@@ -46,6 +48,42 @@ main {
   grid-template: minmax(0, 1fr) / minmax(0, 1fr);
   gap: 1rem;
   padding: 1rem 1.5rem;
+}
+
+aside {
+  grid-area: controls;
+  overflow-y: auto;
+  padding: 1.5rem 1.25rem 1rem;
+  border-inline-start: 1px solid #ffffff12;
+  background: #0b1e27;
+}
+
+aside > section + section {
+  margin-top: 1rem;
+}
+
+.panel {
+  display: grid;
+  gap: 0.375rem;
+}
+
+.panel[role="tabpanel"] {
+  padding-top: 1rem;
+}
+
+.panel h2 {
+  margin: 0 0 0.25rem;
+  font-size: 1rem;
+}
+
+.hint {
+  margin: 0;
+  color: var(--muted-foreground);
+  font-size: 0.8rem;
+}
+
+strong {
+  color: var(--foreground);
 }
 
 @media (width < 56rem) {

@@ -1,6 +1,7 @@
 import site
 import widgets/toasts
 import widgets/tooltips
+import ./views/sidebar { Sidebar }
 import ./views/toolbar { Toolbar }
 import ./views/stage { Stage }
 import ./views/transport { Transport }
@@ -17,6 +18,7 @@ view Page() {
       <Stage/>
       <Transport/>
     </main>
+    <Sidebar/>
     <toasts.ToastList/>
     <tooltips.Tooltips/>
   </div>

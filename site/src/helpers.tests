@@ -1,14 +1,34 @@
 import test_tabs { BrowserTab, TestColor, css, open_blank_tab, wait }
+import ./pool/picture
+import ./pool/scene { Scene }
 
 pub fn pool() -> Text { css(".pool canvas") }
 
 // Opens the page paused at its first frame, as it is for someone who has asked for less motion.
-pub fn open_paused(address: Str = "/", browser: Str = "tab") -> BrowserTab {
+pub fn open_paused(address: Str = "/", browser: Str = "tab", width: Int = 1280) -> BrowserTab {
   tab = open_blank_tab(browser: browser)
   tab.set_reduced_motion(true)
+  tab.resize(width, 800)
   tab.visit(address)
   settle()
   tab
+}
+
+// The same in a window so narrow that the picture has two pixels to a centimeter, which is quick.
+pub fn open_small(address: Str = "/", browser: Str = "tab") -> BrowserTab {
+  open_paused(address: address, browser: browser, width: 352)
+}
+
+// Expects that a tab from `open_small` is showing this scene.
+pub fn expect_picture(tab: BrowserTab, scene: Scene, frame: u16 = 0) {
+  expected = picture.render(scene, frame, 2)
+  (darkest, brightest) = (expected.meter.darkest, expected.meter.brightest)
+  expect meter(tab) == ["{darkest.to_fixed(2)}×", "1.00×", "{brightest.to_fixed(1)}×"]
+  for (x, y) in [(3, 4), (300, 20), (160, 90), (40, 170)] {
+    [r, g, b, a, ..] =
+      expected.pixels[(y * expected.width + x) * 4..] else panic("it's in the picture")
+    expect tab.color_at(pool(), F64(x), F64(y)) == TestColor { r, g, b, a }
+  }
 }
 
 // Waits for the picture to be drawn in full.

@@ -1,6 +1,5 @@
-import test_tabs { TestColor, css, open_tab, wait }
-import ./helpers { glimpse, meter, open_paused, pool }
-import ./pool/picture
+import test_tabs { css, open_tab, wait }
+import ./helpers { expect_picture, glimpse, open_paused, open_small }
 import ./pool/presets { Preset }
 
 with test_tabs
@@ -26,14 +25,7 @@ test "the loop plays in real time, and goes on past its end" {
 }
 
 test "the canvas and the meter show the frame that's chosen" {
-  tab = open_paused()
-  tab.resize(352, 800)
+  tab = open_small()
   tab.type("Frame", "45")
-  expected = picture.render(Preset.lagoon.scene(), 45, 2)
-  expect meter(tab)
-    == ["{expected.meter.darkest.to_fixed(2)}×", "1.00×", "{expected.meter.brightest.to_fixed(1)}×"]
-  for (x, y) in [(3, 4), (300, 20), (160, 90), (40, 170)] {
-    [r, g, b, a, ..] = expected.pixels[(y * 320 + x) * 4..] else panic("it's in the picture")
-    expect tab.color_at(pool(), F64(x), F64(y)) == TestColor { r, g, b, a }
-  }
+  expect_picture(tab, Preset.lagoon.scene(), frame: 45)
 }

@@ -11,7 +11,7 @@ var history = History<Scene>.new()
 // This goes up at the end of every gesture, so a drag can tell that something has interrupted it.
 pub var gesture = 0
 
-pub live can_undo = @history.can_undo()
+pub live can_undo = @history.can_undo() or @scene != @committed
 pub live can_redo = @history.can_redo()
 
 pub fn adjust(make_change: fn(edit Scene)) {

@@ -12,7 +12,7 @@ const sway_divisor = 8
 
 const high_sun = Color { red: 0.7, green: 0.66, blue: 0.58 }
 const low_sun = Color { red: 0.8, green: 0.58, blue: 0.36 }
-const sky = Color { red: 0.03, green: 0.29, blue: 0.42 }
+const sky = Color { red: 0.16, green: 0.27, blue: 0.38 }
 
 // The light on the floor, as multiples of what calm water would let through.
 pub data Meter { darkest: F64, average: F64, brightest: F64 }
@@ -49,7 +49,7 @@ inline fn suns(light: Int) -> F64 { F64(light) / F64(sunlight) }
 // What's left of each color after the way down and back. Water takes the red first.
 fn water_tint(scene: Scene) -> Color {
   meters = F64(scene.depth) / 100.0
-  Color { red: (-0.5 * meters).exp(), green: (-0.09 * meters).exp(), blue: (-0.03 * meters).exp() }
+  Color { red: (-0.3 * meters).exp(), green: (-0.09 * meters).exp(), blue: (-0.03 * meters).exp() }
 }
 
 fn sun_color(scene: Scene) -> Color {

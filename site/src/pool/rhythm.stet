@@ -12,6 +12,7 @@ pub type LoopSeconds = Int where 2 <= it <= 30
 pub type Tempo = Int where 1 <= it <= most_cycles_per_minute
 
 pub fn frame_count(seconds: LoopSeconds) -> Int { seconds * frames_per_second }
+pub fn most_cycles(seconds: LoopSeconds) -> Int { most_cycles_per_minute * seconds / 60 }
 
 // A wave has to move, and mustn't flicker.
 spec fn is_allowed(cycles: Int, seconds: Int) -> Bool {
@@ -33,7 +34,7 @@ pub fn cycles_per_loop(tempo: Tempo, seconds: LoopSeconds) -> Int {
   claim every slower in 1..result { miss(result, tempo, seconds) < miss(slower, tempo, seconds) }
 
   nearest = (tempo * seconds + 29) / 60
-  nearest.clamp(1, most_cycles_per_minute * seconds / 60)
+  nearest.clamp(1, most_cycles(seconds))
 }
 
 // How far through its cycle a wave is at a frame, where a whole cycle is `frame_count(seconds)`.

@@ -28,12 +28,13 @@ pub table Shape | label: Str | width: Size | height: Size {
 
 // Each tile is somewhere between `pale` and `deep`. A `lane` is a dark stripe down the middle.
 pub table Glaze | label: Str | pale: Int | deep: Int | grout: Int | lane: Int? {
-  aqua          | "Aqua"     | 0x74e4f0  | 0x44c8e8  | 0xa8f4f8   | none
-  lido          | "Lido"     | 0xc4f4ff  | 0xb0e8fc  | 0x68acd0   | 0x3060a8
+  aqua          | "Aqua"     | 0x54e4f4  | 0x30c8ec  | 0x84f4f8   | none
+  lido          | "Lido"     | 0x9cf0ff  | 0x88e4fc  | 0x50acd0   | 0x3060a8
   cobalt        | "Cobalt"   | 0x3488e4  | 0x1c58c4  | 0x4488d0   | none
-  jade          | "Jade"     | 0x54c8a4  | 0x249c88  | 0x30706a   | none
-  sand          | "Sand"     | 0xf8f8dc  | 0xe8e8c8  | 0xa8bca8   | none
-  rose          | "Rose"     | 0xffc4c0  | 0xf89ca8  | 0xffe8e0   | none
+  jade          | "Jade"     | 0x44c8a4  | 0x1c9c88  | 0x28706a   | none
+  sand          | "Sand"     | 0xd8f4dc  | 0xc8e4c8  | 0x90b8a8   | none
+  rose          | "Rose"     | 0xffb0b0  | 0xfc949c  | 0xffd0c8   | none
+  lilac         | "Lilac"    | 0xb89cf0  | 0x9478dc  | 0xc8b4f4   | none
   slate         | "Slate"    | 0x305078  | 0x203858  | 0x101c30   | none
 }
 

@@ -1,0 +1,54 @@
+// The loop's length, and how each wave's rhythm is nudged to fit it.
+import math { tau }
+import ./controls { Slider }
+import ../pool/rhythm { LoopSeconds, Tempo }
+import ../studio
+
+const trace_width = 360
+
+pub view LoopPanel() {
+  seconds = studio.scene.seconds
+
+  <Slider
+    label="Length"
+    shown="{seconds} s"
+    amount={seconds}
+    least={2}
+    most={30}
+    on.slide={studio.adjust(it => it.seconds = value)}
+  />
+  <p class="hint">
+    "So that they all repeat together, each wave gets the nearest whole number of cycles from 1 to "
+    "{rhythm.most_cycles(seconds)}. The faint line is the rhythm that it asked for."
+  </p>
+  <ul>
+    for index, ripple in studio.scene.ripples key index {
+      if not ripple.is_on { continue }
+      cycles = rhythm.cycles_per_loop(ripple.tempo, seconds)
+      asked = asked_cycles(ripple.tempo, seconds)
+
+      <li class="trace">
+        <div>"Ripple {index + 1}"</div>
+        <svg viewBox="0 -28 {trace_width} 56" aria-hidden="true">
+          <polyline class="asked" points={trace(asked)}/>
+          <polyline class="given" points={trace(F64(cycles))}/>
+        </svg>
+        <div class="count">"{asked} → " <strong>"{cycles}"</strong></div>
+      </li>
+    }
+  </ul>
+}
+
+pub fn asked_cycles(tempo: Tempo, seconds: LoopSeconds) -> F64 {
+  (F64(tempo * seconds) / 60.0).round_to(2)
+}
+
+// The points of a wave that makes this many cycles across the drawing.
+fn trace(cycles: F64) -> Text {
+  points = List.filled_by(trace_width + 1, x => {
+    height = 24.0 * (tau * cycles * F64(x) / F64(trace_width)).cos()
+    "{x},{(-height).to_fixed(1)}"
+  })
+
+  points.join(" ")
+}
