@@ -4,16 +4,17 @@
 
 :root {
   --font-size: 14px;
+  --setting-columns: 5.25rem minmax(0, 1fr) 3.25rem;
   --sun: #ffd98a;
+}
+
+.app {
   --background: #08171e;
   --card: #0e252f;
   --popover: #0e252f;
   --muted: #15303c;
   --secondary: #173542;
   --accent: #173542;
-}
-
-.app {
   display: grid;
   grid-template:
     "header controls" auto

@@ -6,7 +6,7 @@ import ./views/toolbar { Toolbar }
 import ./views/stage { Stage }
 import ./views/transport { Transport }
 
-const config = site.Config { base: "./", wasm: ["site/src/pool/picture"] }
+const config = site.Config { base: "./", wasm: ["site/src/pool/engine"] }
 
 view Page() {
   <div class="app dark">

@@ -1,6 +1,7 @@
 // Renders frames in workers, and hands them over in the browser's own form.
 import browser
 import worker
+import ./pool/engine
 import ./pool/field { Zoom }
 import ./pool/picture { Meter }
 import ./pool/scene { Scene }
@@ -15,7 +16,7 @@ pub fn lanes() -> Int {
 
 // Gives none if a worker couldn't be loaded.
 pub fn paint(shot: Shot) -> Painting? {
-  drawn = try await worker.run(() => picture.render(shot.scene, shot.frame, shot.zoom))
+  drawn = try await worker.run(() => engine.render(shot.scene, shot.frame, shot.zoom))
   image = ImageData(Uint8ClampedArray(drawn.pixels), drawn.width, drawn.height)
   Painting { image, meter: drawn.meter }
 }

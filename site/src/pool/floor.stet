@@ -4,6 +4,8 @@ import ./field { steps_per_pixel }
 // The light that enters the water above each pixel.
 pub const sunlight = 1 << 30
 
+pub inline fn suns(light: Int) -> F64 { F64(light) / F64(sunlight) }
+
 // A stretch of the floor, in `steps_per_pixel`. It may run past an edge and onto the other side.
 pub data Span { start: Int, end: Int } where start < end
 

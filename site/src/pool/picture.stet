@@ -2,7 +2,7 @@
 import ./caustics { Lighting }
 import ./color { Color, expose }
 import ./field { Zoom, steps_per_pixel }
-import ./floor { Floor, sunlight, wrap }
+import ./floor { Floor, sunlight, suns, wrap }
 import ./refraction
 import ./scene { Scene }
 import ./tiles { Tiling }
@@ -20,7 +20,7 @@ pub data Meter { darkest: F64, average: F64, brightest: F64 }
 // Each pixel has four bytes, for red, green, blue and opacity.
 pub data Picture { width: Size, height: Size, pixels: List<u8>, meter: Meter }
 
-export fn render(scene: Scene, frame: u16, zoom: Zoom) -> Picture {
+pub fn render(scene: Scene, frame: u16, zoom: Zoom) -> Picture {
   lighting = caustics.light(scene, frame, zoom)
   Picture {
     width: lighting.floor.width,
@@ -43,8 +43,6 @@ fn measure(floor: Floor) -> Meter {
   average = total / (floor.width * floor.rows.size)
   Meter { darkest: suns(darkest), average: suns(average), brightest: suns(brightest) }
 }
-
-inline fn suns(light: Int) -> F64 { F64(light) / F64(sunlight) }
 
 // What's left of each color after the way down and back. Water takes the red first.
 fn water_tint(scene: Scene) -> Color {

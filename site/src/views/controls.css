@@ -1,6 +1,6 @@
 .setting {
   display: grid;
-  grid-template-columns: 5.25rem minmax(0, 1fr) 3.25rem;
+  grid-template-columns: var(--setting-columns);
   align-items: center;
   gap: 0.5rem;
   min-height: 1.75rem;

@@ -10,6 +10,11 @@
   aspect-ratio: var(--ratio);
 }
 
+.water {
+  position: absolute;
+  inset: 0;
+}
+
 canvas {
   position: absolute;
   width: 100%;

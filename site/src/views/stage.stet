@@ -15,12 +15,14 @@ pub view Stage() {
       on.pointerup={sources.release(event)}
       on.pointercancel={sources.cancel_drag(event)}
     >
-      <canvas
-        role="img"
-        aria-label="Light on the pool floor"
-        on.click={sources.add_at(event)}
-        on.mount={await player.show_on(element)}
-      ></canvas>
+      // From the keyboard, the sidebar's button adds a ripple.
+      <div class="water" role="presentation" on.click={sources.add_at(event)}>
+        <canvas
+          role="img"
+          aria-label="Light on the pool floor"
+          on.mount={await player.show_on(element)}
+        ></canvas>
+      </div>
       for index, ripple in studio.scene.ripples key index {
         <Marker index={index} ripple={ripple}/>
       }

@@ -1,5 +1,8 @@
 // The pool's depth and the sun's angle.
+import icons { Icon }
 import ./controls { Slider }
+import ../pool/focus
+import ../sounding
 import ../studio
 
 pub view WaterPanel() {
@@ -32,5 +35,48 @@ pub view WaterPanel() {
       step={5}
       on.slide={studio.adjust(it => it.depth = value)}
     />
+    <SharpnessChart/>
+    <button
+      disabled={scene.is_calm()}
+      aria-busy={sounding.search.running}
+      on.click={sounding.search()}
+    >
+      if sounding.search.running {
+        "Trying every depth…"
+      } else {
+        <Icon name={icons.focus}/>
+        "Find the sharpest depth"
+      }
+    </button>
   </section>
+}
+
+view SharpnessChart() {
+  tallest = max(1, focus.sharpest(sounding.trials)?.sharpness else 1)
+
+  <div class="sharpness">
+    <span>"Sharpness"</span>
+    if sounding.trials.is_empty() {
+      <span class="hint unknown">"not measured yet"</span>
+    } else {
+      <svg
+        viewBox="20 0 280 100"
+        preserveAspectRatio="none"
+        role="img"
+        aria-label="Sharpness at each depth"
+      >
+        for trial in sounding.trials key trial.depth {
+          percent = 100 * trial.sharpness / tallest
+          <rect
+            class.best={trial == sounding.best}
+            x={trial.depth - 2}
+            y={100 - percent}
+            width="4"
+            height={percent}
+          />
+        }
+      </svg>
+    }
+    if sounding.best is some(best) { <span class="peak" role="status">"{best.depth} cm"</span> }
+  </div>
 }

@@ -1,0 +1,70 @@
+// Judges how sharp the lines are, and picks the depth at which they're sharpest.
+import ./caustics
+import ./floor { Floor, sunlight, suns, wrap }
+import ./rhythm
+import ./scene { Depth, Scene }
+
+// The lines are judged at these thousandths of the loop. Even spacing would catch a wave of three
+// cycles in the same pose each time.
+const moments = [0, 382, 764]
+const judging_zoom = 3
+
+// Without this, ripples that are too faint to see could count as sharp.
+const least_contrast = 0.1
+
+pub data Trial { depth: Depth, sharpness: Int }
+
+pub fn all_depths() -> List<Depth> {
+  claim every depth: Depth { result.has(depth) }
+
+  depths: List<Depth> = List.filled_by(57, step => 20 + 5 * step)
+  prove every depth: Depth { depths[depth / 5 - 4] == depth }
+  depths
+}
+
+pub fn try_depth(scene: Scene, depth: Depth) -> Trial {
+  var total = 0.0
+  for moment in moments {
+    frame = u16(rhythm.frame_count(scene.seconds) * moment / 1000)
+    total += sharpness(caustics.light(Scene { ..scene, depth }, frame, judging_zoom).floor)
+  }
+
+  Trial { depth, sharpness: (total * 1_000_000.0).to_int_clamped() }
+}
+
+// How much the light changes from one pixel to the next, for how much it varies in all. Thin lines
+// score above both the blurs that come before the focus and the ribbons that come after it.
+fn sharpness(floor: Floor) -> F64 {
+  var edges = 0.0, contrast = 0.0
+  for y, row in floor.rows {
+    below = floor.rows[wrap(y + 1, floor.rows.size)]
+    for x, light in row {
+      edges += square(light - row[wrap(x + 1, row.size)]) + square(light - below[x])
+      contrast += square(light - sunlight) + least_contrast
+    }
+  }
+
+  edges / contrast
+}
+
+fn square(light: Int) -> F64 { suns(light) * suns(light) }
+
+// A tie goes to the earlier trial.
+pub fn sharpest(trials: [Trial]) -> Trial? {
+  claim (result is none) == trials.is_empty()
+  claim if result is some(best) {
+    trials.has(best) and (every trial in trials { trial.sharpness <= best.sharpness })
+  }
+
+  var best = try trials.first()
+  for trial in trials {
+    if trial.sharpness > best.sharpness { best = trial }
+  }
+
+  best
+}
+
+// Whether two scenes differ only in what has no bearing on the sharpest depth.
+pub fn are_alike(scene: Scene, other: Scene) -> Bool {
+  scene == Scene { ..other, depth: scene.depth, glaze: scene.glaze, tile_size: scene.tile_size }
+}

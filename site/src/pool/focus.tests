@@ -1,0 +1,21 @@
+import ./scene { Ripple, Strength }
+
+fn sharpest_depth(strength: Strength) -> Int {
+  swell = Ripple { x: 500, y: 500, kind: :swell, heading: 90, wavelength: 16, reach: 60, strength }
+  scene = Scene { ripples: [swell], sun_height: 90 }
+  sharpest(all_depths().map(depth => try_depth(scene, depth)))?.depth else 0
+}
+
+test "the sharpest depth is where most of a swell's crests have come into focus" {
+  set_time_limit(120s)
+
+  // The strongest crest has this focal length, and one that's halfway out has 1.8 times as much.
+  strength: Strength = each(100, 60)
+  focal_length = 8000 / strength
+  expect focal_length <= sharpest_depth(strength) <= focal_length * 18 / 10
+}
+
+test "ripples that are too faint to focus are sharpest in the deepest pool" {
+  set_time_limit(120s)
+  expect sharpest_depth(1) == 300
+}

@@ -1,0 +1,59 @@
+import test_tabs { BrowserTab, becomes_true, css }
+import ./helpers { open_small }
+import ./pool/focus
+import ./pool/presets { Preset }
+
+with test_tabs
+
+const button = "Find the sharpest depth"
+
+fn wait_for_search(tab: BrowserTab) { expect becomes_true(5s, () => tab.is_visible(button)) }
+
+test "the search sets the sharpest depth, and its chart lasts while it's true" {
+  set_time_limit(120s)
+  tab = open_small()
+  tab.type("Depth", "30")
+  tab.click(button)
+  wait_for_search(tab)
+  expect tab.value("Depth") == "115" and tab.texts(css(".peak")) == ["115 cm"]
+  expect tab.count(css(".sharpness rect")) == 57
+  expect tab.attribute(css("rect.best"), "x") == "113"
+  expect tab.attribute(css("rect.best"), "height") == "100"
+  scene = Preset.lagoon.scene()
+  peak = focus.try_depth(scene, 115).sharpness
+  expect focus.try_depth(scene, 110).sharpness < peak
+    and focus.try_depth(scene, 120).sharpness < peak
+  percent = 100 * focus.try_depth(scene, 300).sharpness / peak
+  expect tab.attribute(css(".sharpness rect:last-child"), "height") == "{percent}"
+
+  tab.click("Undo")
+  expect tab.value("Depth") == "30" and tab.count(css(".sharpness rect")) == 57
+  tab.type("Sun height", "40")
+  expect tab.count(css(".sharpness rect")) == 0 and tab.count(css(".peak")) == 0
+}
+
+test "a search stops if the ripples change under it" {
+  tab = open_small()
+  tab.type("Depth", "30")
+  tab.click(button)
+  tab.type("Strength", "90")
+  wait_for_search(tab)
+  expect tab.value("Depth") == "30" and tab.is_visible("The pool changed, so the search stopped.")
+}
+
+test "a depth that's chosen during a search is kept" {
+  set_time_limit(120s)
+  tab = open_small()
+  tab.click(button)
+  tab.type("Depth", "250")
+  wait_for_search(tab)
+  expect tab.value("Depth") == "250"
+  tab.click(button)
+  expect tab.value("Depth") == "115"
+}
+
+test "calm water has no lines to sharpen" {
+  tab = open_small()
+  for _ in 0..4 { tab.click("Remove") }
+  expect tab.is_disabled(button)
+}
