@@ -1,6 +1,7 @@
 import site
 import widgets/toasts
 import widgets/tooltips
+import ./views/gallery { Gallery }
 import ./views/sidebar { Sidebar }
 import ./views/toolbar { Toolbar }
 import ./views/stage { Stage }
@@ -17,6 +18,7 @@ view Page() {
     <main>
       <Stage/>
       <Transport/>
+      <Gallery/>
     </main>
     <Sidebar/>
     <toasts.ToastList/>

@@ -1,10 +1,13 @@
 // The scene that's being worked on, and its history. A gesture, such as a drag, is any number of
 // calls of `adjust` and then one of `commit`, and Undo takes it back as one step.
+import storage
 import extra/undo { History }
 import ./pool/presets { Preset }
 import ./pool/scene { Scene }
 
-pub var scene = Preset.lagoon.scene()
+live saved = storage.slot("scene", Preset.lagoon.scene())
+
+pub var scene = @saved.value
 var committed = @scene
 var history = History<Scene>.new()
 
@@ -51,5 +54,6 @@ pub fn redo() {
 
 fn settle() {
   @gesture += 1
+  if @scene != @committed { @saved.set(@scene) }
   @committed = @scene
 }

@@ -1,5 +1,6 @@
 // Everything that someone chooses about a pool. Lengths are in centimeters. Angles are in degrees,
 // and a direction goes clockwise from the top of the picture.
+import json { Json }
 import ./rhythm { LoopSeconds, Tempo }
 
 pub const most_ripples = 8
@@ -68,5 +69,7 @@ pub data Scene {
   glaze: Glaze = :aqua,
   tile_size: TileSize = :small,
 }
+
+pub Scene is Json
 
 pub fn Scene.is_calm(self) -> Bool { @ripples.all(ripple => not ripple.is_on) }

@@ -1,0 +1,36 @@
+import test_tabs { css }
+import ./helpers { expect_picture, open_small }
+
+with test_tabs
+
+test "a preset replaces the pool but keeps its shape, and can be undone" {
+  tab = open_small()
+  for button in ["Tiles and shape", "16:10", "Raindrops"] { tab.click(button) }
+  expect tab.texts(css(".gallery [aria-pressed=true]")) == ["Raindrops"]
+  expect_picture(tab, Scene { ..Preset.raindrops.scene(), shape: :laptop })
+  tab.click("Undo")
+  expect tab.texts(css(".gallery [aria-pressed=true]")) == ["Lagoon"]
+}
+
+test "the pool is still there after a reload" {
+  tab = open_small()
+  tab.click("Shallows")
+  tab.type("Depth", "45")
+  tab.reload()
+  expect_picture(tab, Scene { ..Preset.shallows.scene(), depth: 45 })
+}
+
+test "a second tab that's only looked at doesn't replace the saved pool" {
+  (first, second) = (open_small(), open_small())
+  first.type("Depth", "45")
+  second.click("Ripple 2")
+  second.reload()
+  expect second.value("Depth") == "45"
+}
+
+test "a saved pool that can't be read gives way to the first preset" {
+  tab = open_small()
+  tab.store(:local, "scene", `{"seconds":0}`)
+  tab.reload()
+  expect_picture(tab, Preset.lagoon.scene())
+}
