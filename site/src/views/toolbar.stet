@@ -1,26 +1,16 @@
 // The buttons along the top.
 import icons { Icon }
+import ../link
 import ../studio
 
 pub view Toolbar() {
   <div class="row toolbar">
-    <button
-      class="icon ghost"
-      aria-label="Undo"
-      data-tip="Undo"
-      disabled={not studio.can_undo}
-      on.click={studio.undo()}
-    >
-      <Icon name={icons.undo_2}/>
-    </button>
-    <button
-      class="icon ghost"
-      aria-label="Redo"
-      data-tip="Redo"
-      disabled={not studio.can_redo}
-      on.click={studio.redo()}
-    >
-      <Icon name={icons.redo_2}/>
-    </button>
+    <Tool label="Undo" icon={icons.undo_2} disabled={not studio.can_undo} on.click={studio.undo()}/>
+    <Tool label="Redo" icon={icons.redo_2} disabled={not studio.can_redo} on.click={studio.redo()}/>
+    <Tool label="Copy a link" icon={icons.link} on.click={link.copy_link()}/>
   </div>
+}
+
+view Tool(label: Str, icon: icons.Drawing, ...button) {
+  <button class="icon ghost" aria-label={label} data-tip={label} ...><Icon name={icon}/></button>
 }

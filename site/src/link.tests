@@ -1,0 +1,35 @@
+import test_tabs { css }
+import ./helpers { expect_picture, open_small }
+import ./pool/presets { Preset }
+
+with test_tabs
+
+test "a link opens the same pool for a friend, and Undo brings back their own" {
+  mine = open_small()
+  mine.click("Hammam")
+  mine.type("Depth", "75")
+  mine.click("Copy a link")
+  address = mine.copied() else ""
+  (_, code) = address.cut('#')
+
+  theirs = open_small(browser: "friend")
+  theirs.type("Depth", "200")
+  theirs.visit("/?from=mail#{code else ""}")
+  expect_picture(theirs, Scene { ..Preset.hammam.scene(), depth: 75 })
+  theirs.click("Undo")
+  theirs.reload()
+  expect_picture(theirs, Scene { ..Preset.lagoon.scene(), depth: 200 })
+}
+
+test "a link that's pasted into an open page is opened too" {
+  tab = open_small()
+  tab.visit("/#pool={codec.base64(json.encode(Preset.night.scene()))}")
+  expect_picture(tab, Preset.night.scene())
+}
+
+test "a link that's cut short or out of range is refused" {
+  code = each("eyJyaXBwbGVzIjpb", codec.base64(`{"depth":99999}`))
+  tab = open_small(address: "/#pool={code}")
+  expect tab.has_text(css(".toast"), "its pool couldn't be opened")
+  expect_picture(tab, Preset.lagoon.scene())
+}
