@@ -1,6 +1,8 @@
 import site
 import widgets/toasts
 import widgets/tooltips
+import ./saving
+import ./views/save_dialog { SaveDialog }
 import ./views/gallery { Gallery }
 import ./views/sidebar { Sidebar }
 import ./views/toolbar { Toolbar }
@@ -21,6 +23,7 @@ view Page() {
       <Gallery/>
     </main>
     <Sidebar/>
+    if saving.is_open { <SaveDialog/> }
     <toasts.ToastList/>
     <tooltips.Tooltips/>
   </div>

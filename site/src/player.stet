@@ -5,6 +5,7 @@ import ./painter { Shot }
 import ./pool/field { Zoom }
 import ./pool/picture { Meter }
 import ./pool/rhythm { frames_per_second }
+import ./saving
 import ./studio
 
 const frame_milliseconds = 1000.0 / F64(frames_per_second)
@@ -46,7 +47,7 @@ pub fn seek(to: Int) {
 }
 
 task advance {
-  run while @is_playing
+  run while @is_playing and not saving.is_open
 
   var last = await Window.next_frame(), owed = frame_milliseconds / 4.0
   loop {

@@ -34,7 +34,12 @@ pub view Choice(label: Str, options: [Str], chosen: Int, on.choose: Int) {
     <span>{label}</span>
     <div class="segmented" role="group" aria-label={label}>
       for index, option in options key index {
-        <button class="small" aria-pressed={index == chosen} on.click={on.choose(index)}>
+        <button
+          type="button"
+          class="small"
+          aria-pressed={index == chosen}
+          on.click={on.choose(index)}
+        >
           {option}
         </button>
       }

@@ -1,6 +1,7 @@
 // The buttons along the top.
 import icons { Icon }
 import ../link
+import ../saving
 import ../studio
 
 pub view Toolbar() {
@@ -8,6 +9,7 @@ pub view Toolbar() {
     <Tool label="Undo" icon={icons.undo_2} disabled={not studio.can_undo} on.click={studio.undo()}/>
     <Tool label="Redo" icon={icons.redo_2} disabled={not studio.can_redo} on.click={studio.redo()}/>
     <Tool label="Copy a link" icon={icons.link} on.click={link.copy_link()}/>
+    <button class="primary" on.click={saving.open()}><Icon name={icons.download}/>"Save…"</button>
   </div>
 }
 

@@ -1,0 +1,50 @@
+import test_tabs { BrowserTab, TestFile, becomes_true, css, role, wait }
+import ./helpers { open_small }
+
+with test_tabs
+
+fn download(tab: BrowserTab) -> TestFile {
+  count = tab.downloads().size
+  tab.click("Download")
+  expect becomes_true(30s, () => tab.count(role(:dialog)) == 0)
+  expect tab.downloads().size == count + 1
+  tab.downloads()[count]
+}
+
+test "a still is a PNG of the size that was promised" {
+  set_time_limit(120s)
+  tab = open_small()
+  for button in ["Tiles and shape", "Phone", "Save…", "HD"] { tab.click(button) }
+  expect tab.has_text(css(".summary"), "A 1080 × 2400 PNG")
+  file = download(tab)
+  expect file.name == "pool-1080x2400.png" and file.body[1..4] == "PNG"
+  expect file.body.be32(16) == 1080 and file.body.be32(20) == 2400
+}
+
+fn still_at(tab: BrowserTab, frame: Int) -> List<u8> {
+  tab.type("Frame", "{frame}")
+  for button in ["Save…", "HD"] { tab.click(button) }
+  download(tab).body
+}
+
+test "a still is of the moment that's showing" {
+  set_time_limit(120s)
+  tab = open_small()
+
+  // This leaves one wave of five cycles, which repeats every 72 frames.
+  for _ in 0..3 { tab.click("Remove") }
+  first = still_at(tab, 10)
+  expect still_at(tab, 82) == first and still_at(tab, 40) != first
+}
+
+test "the loop waits while the dialog is open" {
+  tab = open_small()
+  tab.set_frame_rate(4)
+  for button in ["Play", "Save…"] { tab.click(button) }
+  frame = tab.texts(css(".clock"))
+  wait(1s)
+  expect tab.texts(css(".clock")) == frame
+  tab.click("Cancel")
+  wait(1s)
+  expect tab.texts(css(".clock")) != frame and tab.downloads().is_empty()
+}
