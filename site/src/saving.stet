@@ -3,13 +3,31 @@ import browser
 import widgets/toasts
 import ./painter { Shot }
 import ./pool/field { Zoom }
+import ./recorder
+
+pub table Format | label: Str      | extension: Str {
+  video          | "Looping video" | "mp4"
+  still          | "Still"         | "png"
+}
 
 pub table Resolution | label: Str | zoom: Zoom {
+  small              | "Small"    | 8
   hd                 | "HD"       | 12
   uhd                | "4K"       | 24
   huge               | "5K"       | 32
 }
 
+pub fn Format.resolutions(self) -> List<Resolution> {
+  match self {
+    :video => [:small, :hd, :uhd]
+    :still => [:hd, :uhd, :huge]
+  }
+}
+
+data Job { format: Format, shot: Shot }
+
+var job: Job? = none
+pub live is_busy = @job is not none
 pub var is_open = false
 pub var problem: Text? = none
 
@@ -19,18 +37,39 @@ pub fn open() {
 }
 
 pub fn close() {
-  save_still.stop()
+  @job = none
   @is_open = false
 }
 
-pub action save_still(shot: Shot) {
-  skip if running
-
+pub fn save(format: Format, shot: Shot) {
   @problem = none
-  if await still(shot) is some(png) {
-    deliver(File([png], file_name(shot, "png"), type: "image/png"))
+  if @job is none { @job = Job { format, shot } }
+}
+
+task work {
+  run while @job is some(job)
+
+  if await make(job.format, job.shot) is some(made) {
+    deliver(made, job.format, job.shot)
   } else {
-    @problem = "This browser couldn't make that picture. Try a smaller size."
+    @problem = "This browser couldn't make that {job.format.name}. Try a smaller size."
+  }
+
+  @job = none
+}
+
+fn deliver(made: Blob, format: Format, shot: Shot) {
+  shape = shot.scene.shape
+  name = "pool-{shape.width * shot.zoom}x{shape.height * shot.zoom}.{format.extension}"
+  Files.download(File([made], name, type: made.type))
+  @is_open = false
+  toasts.show("Saved {name}.", kind: :success)
+}
+
+fn make(format: Format, shot: Shot) -> Blob? {
+  match format {
+    :video => await recorder.record(shot.scene, shot.zoom) catch _ { return none }
+    :still => await still(shot)
   }
 }
 
@@ -40,15 +79,4 @@ fn still(shot: Shot) -> Blob? {
   pen = try canvas.get_context("2d")
   pen.put_image_data(image, 0, 0)
   await canvas.convert_to_blob(type: "image/png") catch _ { return none }
-}
-
-fn file_name(shot: Shot, extension: Str) -> Text {
-  shape = shot.scene.shape
-  "pool-{shape.width * shot.zoom}x{shape.height * shot.zoom}.{extension}"
-}
-
-fn deliver(file: File) {
-  Files.download(file)
-  @is_open = false
-  toasts.show("Saved {file.name}.", kind: :success)
 }

@@ -1,5 +1,6 @@
 import test_tabs { BrowserTab, TestFile, becomes_true, css, role, wait }
 import ./helpers { open_small }
+import ./video/mp4_reader { contents, table_of, word }
 
 with test_tabs
 
@@ -14,7 +15,7 @@ fn download(tab: BrowserTab) -> TestFile {
 test "a still is a PNG of the size that was promised" {
   set_time_limit(120s)
   tab = open_small()
-  for button in ["Tiles and shape", "Phone", "Save…", "HD"] { tab.click(button) }
+  for button in ["Tiles and shape", "Phone", "Save…", "Still", "HD"] { tab.click(button) }
   expect tab.has_text(css(".summary"), "A 1080 × 2400 PNG")
   file = download(tab)
   expect file.name == "pool-1080x2400.png" and file.body[1..4] == "PNG"
@@ -23,7 +24,7 @@ test "a still is a PNG of the size that was promised" {
 
 fn still_at(tab: BrowserTab, frame: Int) -> List<u8> {
   tab.type("Frame", "{frame}")
-  for button in ["Save…", "HD"] { tab.click(button) }
+  for button in ["Save…", "Still", "HD"] { tab.click(button) }
   download(tab).body
 }
 
@@ -47,4 +48,31 @@ test "the loop waits while the dialog is open" {
   tab.click("Cancel")
   wait(1s)
   expect tab.texts(css(".clock")) != frame and tab.downloads().is_empty()
+}
+
+fn open_short_video() -> BrowserTab {
+  tab = open_small()
+  tab.click("Loop")
+  tab.type("Length", "2")
+  for button in ["Save…", "Small"] { tab.click(button) }
+  tab
+}
+
+test "a video holds exactly one loop, even after one has been canceled" {
+  set_time_limit(240s)
+  tab = open_short_video()
+  tab.click("Download")
+  expect tab.is_visible(role(:progressbar)) and tab.is_disabled("Still")
+  tab.click("Cancel")
+  wait(5s)
+  expect tab.downloads().is_empty()
+
+  for button in ["Save…", "Small"] { tab.click(button) }
+  expect tab.has_text(css(".summary"), "A 1280 × 720 MP4 of one 2-second loop")
+  file = download(tab)
+  expect file.name == "pool-1280x720.mp4"
+  timing = contents(file.body, "moov/trak/mdia/mdhd")
+  expect (word(timing, 3), word(timing, 4)) == (30, 60)
+  expect table_of(file.body, "stss")[2] == 1
+  expect table_of(file.body, "stsz")[3..].sum() == contents(file.body, "mdat").size
 }

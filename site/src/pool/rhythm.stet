@@ -56,3 +56,14 @@ pub proof fn phase_never_jumps(tempo: Tempo, seconds: LoopSeconds, frame: u16, n
   claim phase(tempo, seconds, next)
     == (phase(tempo, seconds, frame) + cycles_per_loop(tempo, seconds)) % frame_count(seconds)
 }
+
+// The loop's last few frames, and then each of its frames once. The first isn't repeated at the
+// end, where it would show twice in a row.
+pub fn frames_to_record(seconds: LoopSeconds, run_up: Size) -> List<u16> {
+  require run_up <= frame_count(seconds)
+  claim result.size == run_up + frame_count(seconds)
+  claim every frame in 0..frame_count(seconds) { result[run_up + frame] == frame }
+
+  count = frame_count(seconds)
+  List.filled_by(run_up + count, at => u16((at - run_up).floor_mod(count)))
+}

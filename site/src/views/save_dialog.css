@@ -8,3 +8,10 @@ fieldset {
   min-height: 3lh;
   color: var(--muted-foreground);
 }
+
+progress {
+  flex: 1;
+  align-self: center;
+  width: auto;
+  margin-inline-end: 0.5rem;
+}

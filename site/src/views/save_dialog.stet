@@ -3,37 +3,58 @@ import widgets/dialog
 import ./controls { Choice }
 import ../painter { Shot }
 import ../player
-import ../saving { Resolution }
+import ../recorder
+import ../saving { Format }
 import ../studio
 
 pub view SaveDialog() {
-  var resolution = Resolution.uhd
+  var format = Format.video
 
-  live shot = Shot { scene: studio.scene, frame: player.frame, zoom: @resolution.zoom }
-  live is_busy = saving.save_still.running
+  // This is a position among the format's resolutions.
+  var size = 1
 
-  <dialog.Dialog aria-label="Save your pool" on.close={saving.close()}>
-    <form on.submit={saving.save_still(@shot)}>
+  live shot = Shot {
+    scene: studio.scene,
+    frame: player.frame,
+    zoom: @format.resolutions()[@size].zoom,
+  }
+
+  // A stray click outside shouldn't throw away minutes of work, so only Cancel stops that.
+  <dialog.Dialog aria-label="Save your pool" on.close={if not saving.is_busy { saving.close() }}>
+    <form on.submit={saving.save(@format, @shot)}>
       <h2>"Save your pool"</h2>
-      <fieldset class="panel" disabled={@is_busy}>
+      <fieldset class="panel" disabled={saving.is_busy}>
+        <Choice
+          label="Save as"
+          options={Format.all.map(each => each.label)}
+          chosen={Int(@format)}
+          on.choose={@format = Format.all[value]}
+        />
         <Choice
           label="Size"
-          options={Resolution.all.map(each => each.label)}
-          chosen={Int(@resolution)}
-          on.choose={@resolution = Resolution.all[value]}
+          options={@format.resolutions().map(each => each.label)}
+          chosen={@size}
+          on.choose={@size = value}
         />
       </fieldset>
-      <p class="summary">{summary(@shot)}</p>
+      <p class="summary">{summary(@format, @shot)}</p>
       if saving.problem is some(problem) { <p class="alert danger" role="alert">{problem}</p> }
       <footer>
+        if saving.is_busy and @format == :video {
+          <progress aria-label="Recording" value={recorder.progress}></progress>
+        }
         <button type="button" on.click={saving.close()}>"Cancel"</button>
-        <button class="primary" aria-busy={@is_busy} autofocus>"Download"</button>
+        <button class="primary" aria-busy={saving.is_busy} autofocus>"Download"</button>
       </footer>
     </form>
   </dialog.Dialog>
 }
 
-fn summary(shot: Shot) -> Text {
+fn summary(format: Format, shot: Shot) -> Text {
   size = "{shot.scene.shape.width * shot.zoom} × {shot.scene.shape.height * shot.zoom}"
-  "A {size} PNG picture of the moment that's showing."
+  match format {
+    :video => "A {size} MP4 of one {shot.scene.seconds}-second loop, to play on repeat. "
+      + "It's drawn frame by frame, so a large or long one takes a few minutes."
+    :still => "A {size} PNG picture of the moment that's showing."
+  }
 }

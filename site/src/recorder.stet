@@ -1,0 +1,142 @@
+// Records one loop as an MP4 file. It goes frame by frame, so a slow device makes the same loop.
+import browser
+import worker
+import ./painter
+import ./pool/engine
+import ./pool/field { Zoom }
+import ./pool/rhythm { frames_per_second }
+import ./pool/scene { Scene }
+import ./video/h264
+import ./video/mp4 { Sample, Setup, Track }
+
+// H.264 plays nearly everywhere, and its baseline profile keeps the frames in order. VP9 is for a
+// browser or a size that can't have it.
+table Codec | id: Str {
+  h264      | "avc1.42e033"
+  vp9       | "vp09.00.60.08"
+}
+
+const pixels_per_bit = 4
+const longest_queue = 4
+
+// An encoder takes a while to settle on a quality, which would add to its noise at the seam. So
+// it's first given the end of the loop, and those frames are thrown away.
+const run_up = frames_per_second
+
+pub data RecordingFailed {}
+
+// This goes from 0 to 1.
+pub var progress = 0.0
+var chunks = List<EncodedVideoChunk>()
+
+pub fn record(scene: Scene, zoom: Zoom) -> Blob {
+  @progress = 0.0
+  on_exit(() => @chunks = [])
+  if not window.supports("VideoEncoder") { fail RecordingFailed {} }
+  for codec in Codec.all {
+    return await record_with(codec, scene, zoom) catch _ { continue }
+  }
+
+  fail RecordingFailed {}
+}
+
+fn record_with(codec: Codec, scene: Scene, zoom: Zoom) -> Blob {
+  (width, height) = (scene.shape.width * zoom, scene.shape.height * zoom)
+  @chunks = []
+  listeners = VideoEncoderInit()
+  listeners.on_output(chunk => if chunk.timestamp >= F64(microseconds(run_up)) {
+    @chunks.push(chunk)
+  })
+
+  // An error closes the encoder, so the next call on it fails.
+  listeners.on_error(_ => {})
+  encoder = VideoEncoder(listeners)
+  on_exit(() => if encoder.state != :closed { encoder.close() })
+  encoder.configure(settings(codec, width, height)) catch _ { fail RecordingFailed {} }
+  await encode_loop(encoder, scene, zoom)
+  await encoder.flush()
+
+  // A dropped frame would be a jump in the loop.
+  if @chunks.size != rhythm.frame_count(scene.seconds) { fail RecordingFailed {} }
+  assemble(codec, width, height)
+}
+
+fn settings(codec: Codec, width: Int, height: Int) -> VideoEncoderConfig {
+  VideoEncoderConfig(
+    codec: codec.id,
+    width: width,
+    height: height,
+    framerate: frames_per_second,
+    bitrate: width * height * frames_per_second / pixels_per_bit,
+    avc: AvcEncoderConfig(format: :annexb),
+  )
+}
+
+fn microseconds(frames: Int) -> Int { frames * 1_000_000 / frames_per_second }
+
+fn encode_loop(encoder: VideoEncoder, scene: Scene, zoom: Zoom) {
+  frames = rhythm.frames_to_record(scene.seconds, run_up)
+  var sent = 0
+  for batch in frames.chunks(painter.lanes()) {
+    pictures = await all_of(
+      batch,
+      frame => await worker.run(() => engine.render_for_video(scene, frame, zoom)),
+    )
+    for planes in pictures {
+      frame = video_frame(planes else fail RecordingFailed {}, scene, zoom, sent)
+      on_exit(() => frame.close())
+      encoder.encode(frame, key_frame: sent == run_up) catch _ { fail RecordingFailed {} }
+      sent += 1
+    }
+
+    @progress = F64(sent) / F64(frames.size)
+    while encoder.encode_queue_size > longest_queue { _ = await encoder.next_dequeue() }
+  }
+}
+
+fn video_frame(planes: [u8], scene: Scene, zoom: Zoom, number: Int) -> VideoFrame {
+  VideoFrame(
+    Uint8Array(planes),
+    format: :i420,
+    coded_width: scene.shape.width * zoom,
+    coded_height: scene.shape.height * zoom,
+    color_space: VideoColorSpaceInit(
+      full_range: false,
+      matrix: :bt709,
+      primaries: :bt709,
+      transfer: :iec61966_2_1,
+    ),
+    timestamp: microseconds(number),
+    duration: microseconds(1),
+  )
+}
+
+fn assemble(codec: Codec, width: Size, height: Size) -> Blob {
+  setup: Setup = match codec {
+    :h264 => h264.setup(bytes_of(@chunks[0])) else fail RecordingFailed {}
+    :vp9 => :vp9
+  }
+
+  var samples = List<Sample>(), parts = List<Uint8Array>()
+  for chunk in @chunks {
+    bytes = if codec == :h264 { h264.sample(bytes_of(chunk)) } else { bytes_of(chunk) }
+    samples.push(Sample { size: bytes.size, is_key: chunk.type == :key })
+    parts.push(Uint8Array(bytes))
+  }
+
+  parts.insert(0, Uint8Array(mp4.header(Track {
+    width,
+    height,
+    frames_per_second,
+    setup,
+    samples,
+  })))
+
+  Blob(parts, type: "video/mp4")
+}
+
+fn bytes_of(chunk: EncodedVideoChunk) -> List<u8> {
+  bytes = Uint8Array(chunk.byte_length)
+  chunk.copy_to(bytes)
+  bytes.list()
+}
