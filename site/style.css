@@ -8,6 +8,11 @@
   --sun: #ffd98a;
 }
 
+:root:has(.filling) {
+  overflow: hidden;
+  scrollbar-gutter: auto;
+}
+
 .app {
   --background: #08171e;
   --card: #0e252f;

@@ -1,6 +1,7 @@
 import site
 import widgets/toasts
 import widgets/tooltips
+import ./keys
 import ./saving
 import ./views/save_dialog { SaveDialog }
 import ./views/gallery { Gallery }
@@ -12,7 +13,7 @@ import ./views/transport { Transport }
 const config = site.Config { base: "./", wasm: ["site/src/pool/engine"] }
 
 view Page() {
-  <div class="app dark">
+  <div class="app dark" on.keydown={keys.press(event)}>
     <header>
       <h1>"Light on the Pool Floor"</h1>
       <Toolbar/>

@@ -5,6 +5,8 @@ import ./painter { Shot }
 import ./pool/field { Zoom }
 import ./pool/picture { Meter }
 import ./pool/rhythm { frames_per_second }
+import ./pool/scene { Shape }
+import ./pool/vector { Vector }
 import ./saving
 import ./studio
 
@@ -23,10 +25,8 @@ pub var has_failed = false
 // A picture that's changing is drawn as finely as there's time for, and then in full once it rests.
 var is_resting = false
 var pace = Pace(F64(painter.lanes()) * frame_milliseconds * 0.9)
-var screen_pixels = 0.0
-
-live full_zoom: Zoom =
-  (@screen_pixels / F64(studio.scene.shape.width)).ceil().to_int_clamped(2, finest_still_zoom)
+var screen_pixels = Vector {}
+live full_zoom = zoom_to_cover(@screen_pixels, studio.scene.shape)
 
 live wanted = Shot {
   scene: studio.scene,
@@ -83,7 +83,13 @@ pub fn show_on(canvas: HTMLCanvasElement) {
 }
 
 fn measure(canvas: HTMLCanvasElement) {
-  @screen_pixels = F64(canvas.client_width) * window.device_pixel_ratio
+  size = Vector { x: F64(canvas.client_width), y: F64(canvas.client_height) }
+  @screen_pixels = size * window.device_pixel_ratio
+}
+
+fn zoom_to_cover(pixels: Vector, shape: Shape) -> Zoom {
+  zoom = max(pixels.x / F64(shape.width), pixels.y / F64(shape.height))
+  zoom.ceil().to_int_clamped(2, finest_still_zoom)
 }
 
 action draw(canvas: HTMLCanvasElement, shot: Shot, number: Int) {

@@ -33,5 +33,10 @@ input {
 
 .segmented button {
   flex: 1;
+  height: auto;
   padding-inline: 0;
+}
+
+.segmented [aria-pressed="true"] {
+  background: #2c5a6c;
 }

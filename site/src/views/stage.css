@@ -75,6 +75,39 @@ canvas {
   pointer-events: none;
 }
 
+.pool.filling {
+  position: fixed;
+  inset: 0;
+  z-index: 10;
+  width: 100%;
+  height: 100%;
+}
+
+.filling canvas {
+  border-radius: 0;
+  object-fit: cover;
+}
+
+.leave {
+  position: absolute;
+  width: 100%;
+  height: 100%;
+  outline: none;
+  background: none;
+  animation: 3s forwards fade-away;
+}
+
+@keyframes fade-away {
+  70% {
+    opacity: 1;
+  }
+
+  to {
+    opacity: 0;
+    cursor: none;
+  }
+}
+
 @media (width < 56rem) {
   .stage {
     height: min(60svh, (100vw - 2rem) / var(--ratio));

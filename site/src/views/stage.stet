@@ -1,6 +1,7 @@
 // The pool itself, with a marker for each source of ripples.
 import browser
 import ../player
+import ../full_screen
 import ../pool/scene { Ripple }
 import ../sources
 import ../studio
@@ -11,6 +12,7 @@ pub view Stage() {
   <div class="stage" style.--ratio={F64(shape.width) / F64(shape.height)}>
     <div
       class="pool"
+      class.filling={full_screen.is_on}
       on.pointermove={sources.drag(event)}
       on.pointerup={sources.release(event)}
       on.pointercancel={sources.cancel_drag(event)}
@@ -23,20 +25,33 @@ pub view Stage() {
           on.mount={await player.show_on(element)}
         ></canvas>
       </div>
-      for index, ripple in studio.scene.ripples key index {
-        <Marker index={index} ripple={ripple}/>
-      }
-      if player.has_failed {
-        <p class="notice" role="alert">"The pool couldn't be drawn. Try reloading the page."</p>
-      } else if studio.scene.is_calm() {
-        <p class="notice">"Calm water lights the floor evenly. Click it to start a ripple."</p>
-      } else if studio.gesture == 0 {
-        <p class="notice wide-only">
-          "Click the water to add a ripple, or drag a number to move one."
-        </p>
+      if full_screen.is_on {
+        <button
+          class="plain leave"
+          aria-label="Back to the controls"
+          autofocus
+          on.click={full_screen.set(false)}
+        >
+          <span class="notice">"Click anywhere to go back."</span>
+        </button>
+      } else {
+        <Overlay/>
       }
     </div>
   </div>
+}
+
+view Overlay() {
+  for index, ripple in studio.scene.ripples key index {
+    <Marker index={index} ripple={ripple}/>
+  }
+  if player.has_failed {
+    <p class="notice" role="alert">"The pool couldn't be drawn. Try reloading the page."</p>
+  } else if studio.scene.is_calm() {
+    <p class="notice">"Calm water lights the floor evenly. Click it to start a ripple."</p>
+  } else if studio.gesture == 0 {
+    <p class="notice wide-only">"Click the water to add a ripple, or drag a number to move one."</p>
+  }
 }
 
 view Marker(index: Int, ripple: Ripple) {

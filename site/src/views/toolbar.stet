@@ -1,5 +1,6 @@
 // The buttons along the top.
 import icons { Icon }
+import ../full_screen
 import ../link
 import ../saving
 import ../studio
@@ -9,6 +10,12 @@ pub view Toolbar() {
     <Tool label="Undo" icon={icons.undo_2} disabled={not studio.can_undo} on.click={studio.undo()}/>
     <Tool label="Redo" icon={icons.redo_2} disabled={not studio.can_redo} on.click={studio.redo()}/>
     <Tool label="Copy a link" icon={icons.link} on.click={link.copy_link()}/>
+    <Tool
+      label="Fill the screen"
+      data-tip-keys="F"
+      icon={icons.maximize}
+      on.click={full_screen.set(true)}
+    />
     <button class="primary" on.click={saving.open()}><Icon name={icons.download}/>"Save…"</button>
   </div>
 }

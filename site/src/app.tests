@@ -1,0 +1,46 @@
+import test_tabs { BoundingBox, css }
+import ./helpers { open_paused, open_small, pool }
+
+with test_tabs
+
+test "the pool fills the screen without its markers, until a click or Escape" {
+  tab = open_small()
+  tab.click("Fill the screen")
+  expect tab.bounding_box(pool()) == BoundingBox { x: 0.0, y: 0.0, width: 352.0, height: 800.0 }
+  expect tab.count(css(".marker")) == 0
+  if each(true, false) { tab.click("Back to the controls") } else { tab.press("escape") }
+  expect tab.count(css(".marker")) == 4
+}
+
+test "the keys undo, redo and play, but not behind the dialog" {
+  tab = open_small()
+  tab.type("Depth", "50")
+  tab.press("ctrl+z")
+  expect tab.value("Depth") == "140"
+  tab.press("ctrl+shift+z")
+  tab.click("Save…")
+  tab.press("ctrl+z")
+  tab.press("escape")
+  expect tab.value("Depth") == "50"
+  tab.press("p")
+  expect tab.is_visible("Pause")
+}
+
+test "every shape keeps its proportions and fits, on a phone and on a desk" {
+  tab = open_paused(width: each(352, 1280))
+  tab.click("Tiles and shape")
+  for (shape, ratio) in [("21:9", 21.0 / 9.0), ("Phone", 0.45), ("16:10", 1.6)] {
+    tab.click(shape)
+    water = tab.bounding_box(pool())
+    expect (water.width / water.height - ratio).abs() < 0.01
+    expect not water.overlaps(tab.bounding_box(css(".transport")))
+    expect not tab.overflows_horizontally(css("html"))
+  }
+}
+
+test "nothing that someone does at random breaks the page" {
+  set_time_limit(10m)
+  tab = open_small()
+  tab.set_frame_rate(2)
+  tab.run_random_steps(60)
+}
