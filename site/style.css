@@ -13,6 +13,11 @@
   scrollbar-gutter: auto;
 }
 
+/* The keyboard mustn't reach controls that the pool is covering. */
+.app:has(.filling) {
+  visibility: hidden;
+}
+
 .app {
   --background: #08171e;
   --card: #0e252f;
@@ -65,12 +70,12 @@ aside {
 }
 
 aside > section + section {
-  margin-top: 1rem;
+  margin-top: 1.5rem;
 }
 
 .panel {
   display: grid;
-  gap: 0.375rem;
+  gap: 0.75rem;
 }
 
 .panel[role="tabpanel"] {
@@ -93,13 +98,32 @@ strong {
 }
 
 @media (width < 56rem) {
-  .app {
-    display: block;
-    height: auto;
+  :root {
+    scroll-padding-top: 45svh;
   }
 
-  .app > header,
-  main {
+  .app {
+    display: flex;
+    flex-direction: column;
+    gap: 0.75rem;
+    height: auto;
     padding-inline: 1rem;
+    background: var(--background);
+  }
+
+  .app > header {
+    padding: 1rem 0 0;
+  }
+
+  /* This lets the pool stay in sight while the settings scroll under it. */
+  main {
+    display: contents;
+  }
+
+  aside {
+    overflow: visible;
+    padding: 0.5rem 0 2rem;
+    border: 0;
+    background: none;
   }
 }

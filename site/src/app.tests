@@ -31,6 +31,9 @@ test "every shape keeps its proportions and fits, on a phone and on a desk" {
   tab.click("Tiles and shape")
   for (shape, ratio) in [("21:9", 21.0 / 9.0), ("Phone", 0.45), ("16:10", 1.6)] {
     tab.click(shape)
+
+    // On a phone the controls scroll under the pool, so this goes back to the top.
+    tab.scroll_by(pool(), 0.0, -2000.0)
     water = tab.bounding_box(pool())
     expect (water.width / water.height - ratio).abs() < 0.01
     expect not water.overlaps(tab.bounding_box(css(".transport")))

@@ -19,3 +19,17 @@ test "ripples that are too faint to focus are sharpest in the deepest pool" {
   set_time_limit(120s)
   expect sharpest_depth(1) == 300
 }
+
+test "the grain of the wildest water isn't mistaken for sharp lines" {
+  set_time_limit(120s)
+  ripples = List.filled_by(8, at => Ripple {
+    x: at * 130,
+    y: at * 370 % 1000,
+    wavelength: 60 - 7 * at,
+    strength: 100,
+    reach: 160,
+  })
+
+  scene = Scene { ripples, sun_height: 30 }
+  expect try_depth(scene, each(100, 200, 300)).sharpness < try_depth(scene, 20).sharpness
+}

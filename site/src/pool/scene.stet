@@ -33,8 +33,8 @@ pub table Glaze | label: Str | pale: Int | deep: Int | grout: Int | lane: Int? {
   lido          | "Lido"     | 0x9cf0ff  | 0x88e4fc  | 0x50acd0   | 0x3060a8
   cobalt        | "Cobalt"   | 0x3488e4  | 0x1c58c4  | 0x4488d0   | none
   jade          | "Jade"     | 0x44c8a4  | 0x1c9c88  | 0x28706a   | none
-  sand          | "Sand"     | 0xd8f4dc  | 0xc8e4c8  | 0x90b8a8   | none
-  rose          | "Rose"     | 0xffb0b0  | 0xfc949c  | 0xffd0c8   | none
+  sand          | "Sand"     | 0xffd898  | 0xf8c884  | 0xc09460   | none
+  rose          | "Rose"     | 0xff8c98  | 0xfc7088  | 0xffa8a8   | none
   lilac         | "Lilac"    | 0xb89cf0  | 0x9478dc  | 0xc8b4f4   | none
   slate         | "Slate"    | 0x305078  | 0x203858  | 0x101c30   | none
 }

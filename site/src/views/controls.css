@@ -33,7 +33,6 @@ input {
 
 .segmented button {
   flex: 1;
-  height: auto;
   padding-inline: 0;
 }
 

@@ -21,7 +21,7 @@ canvas {
   height: auto;
   border-radius: 8px;
   background: var(--muted);
-  opacity: 0.8;
+  opacity: 0.9;
 }
 
 button:hover,

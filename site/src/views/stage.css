@@ -79,6 +79,7 @@ canvas {
   position: fixed;
   inset: 0;
   z-index: 10;
+  visibility: visible;
   width: 100%;
   height: 100%;
 }
@@ -110,6 +111,11 @@ canvas {
 
 @media (width < 56rem) {
   .stage {
-    height: min(60svh, (100vw - 2rem) / var(--ratio));
+    position: sticky;
+    top: 0.5rem;
+    z-index: 2;
+    background: var(--background);
+    box-shadow: 0 0 0 0.5rem var(--background);
+    height: min(42svh, (100vw - 2rem) / var(--ratio));
   }
 }

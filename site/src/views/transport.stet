@@ -25,7 +25,7 @@ pub view Transport() {
       "{(F64(player.frame) / F64(frames_per_second)).to_fixed(1)} / {studio.scene.seconds} s"
     </span>
     if player.meter is some(meter) {
-      <dl class="meter" aria-label="Light on the floor, compared with calm water">
+      <dl class="meter" data-tip="The light on the floor, compared with calm water">
         <div><dt>"Darkest"</dt><dd>"{meter.darkest.to_fixed(2)}×"</dd></div>
         <div><dt>"Average"</dt><dd>"{meter.average.to_fixed(2)}×"</dd></div>
         <div><dt>"Brightest"</dt><dd>"{meter.brightest.to_fixed(1)}×"</dd></div>
