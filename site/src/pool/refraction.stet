@@ -45,6 +45,7 @@ fn Ray.drift(self, slope: Vector, index: F64) -> Vector {
 fn to_units(centimeters: F64) -> Int { (centimeters * F64(units_per_centimeter)).to_int_clamped() }
 
 pub fn bend(scene: Scene, slopes: [Vector]) -> Mesh {
+  claim result.across.width == scene.shape.width and result.across.height == scene.shape.height
   claim if (every slope in slopes { identical(slope, Vector {}) }) { result.is_flat() }
 
   ray = Ray.from_sun(scene)
