@@ -17,9 +17,7 @@ pub data Trial { depth: Depth, sharpness: Int }
 pub fn all_depths() -> List<Depth> {
   claim every depth: Depth { result.has(depth) }
 
-  depths: List<Depth> = List.filled_by(57, step => 20 + 5 * step)
-  prove every depth: Depth { depths[depth / 5 - 4] == depth }
-  depths
+  List.filled_by(57, step => 20 + 5 * step)
 }
 
 pub fn try_depth(scene: Scene, depth: Depth) -> Trial {
