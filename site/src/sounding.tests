@@ -1,5 +1,5 @@
 import test_tabs { BrowserTab, becomes_true, css }
-import ./helpers { open_small }
+import ./helpers { expect_picture, open_small }
 import ./pool/focus
 import ./pool/presets { Preset }
 
@@ -56,4 +56,13 @@ test "calm water has no lines to sharpen" {
   tab = open_small()
   for _ in 0..4 { tab.click("Remove") }
   expect tab.is_disabled(button)
+}
+
+test "playing, searching and editing all at once end in the right picture" {
+  set_time_limit(120s)
+  tab = open_small()
+  for step in ["Play", button, "Tiles and shape", "Jade glaze"] { tab.click(step) }
+  wait_for_search(tab)
+  tab.type("Frame", "20")
+  expect_picture(tab, Scene { ..Preset.lagoon.scene(), depth: 115, glaze: :jade }, frame: 20)
 }

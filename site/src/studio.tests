@@ -34,3 +34,10 @@ test "a saved pool that can't be read gives way to the first preset" {
   tab.reload()
   expect_picture(tab, Preset.lagoon.scene())
 }
+
+test "each thumbnail shows its own pool" {
+  tab = open_small()
+  lagoon = tab.color_at(css(".gallery button:nth-child(1) canvas"), 9.0, 9.0)
+  shallows = tab.color_at(css(".gallery button:nth-child(4) canvas"), 9.0, 9.0)
+  expect lagoon.b > lagoon.r and shallows.r > shallows.b
+}

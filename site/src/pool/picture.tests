@@ -1,5 +1,5 @@
 import ./presets { Preset }
-import ./scene { Shape }
+import ./scene { Ripple, Shape }
 
 test "a picture has its shape's size, and calm water meters as even" (shape: Shape) {
   picture = render(Scene { shape }, 0, 1)
@@ -37,4 +37,36 @@ test "the picture is bright just where the light gathers" {
     // The palest thing here is the grout, which comes to 152 in that much light.
     if level < 0.3 { expect picture.pixels[at * 4 + 1] <= 152 }
   }
+}
+
+test "under calm water, every pixel's color depends on its tile alone" {
+  scene = Scene { sun_height: 35, depth: 200 }
+  (pixels, tiling) = (render(scene, 9, 2).pixels, Tiling(scene, 2))
+  var shown = Map<u64, u8>()
+  for at in 0..320 * 180 {
+    tile = tiling.color_at(at % 320 * steps_per_pixel, at / 320 * steps_per_pixel)
+    first = shown.get_or_insert(tile.green.bits(), pixels[at * 4 + 1])
+    expect pixels[at * 4 + 1] == first
+  }
+}
+
+test "a line is blue on the side toward a low sun, and red on the other" {
+  swell = Ripple {
+    x: 500,
+    y: 500,
+    kind: :swell,
+    heading: 90,
+    wavelength: 16,
+    reach: 40,
+    strength: 15,
+  }
+
+  scene = Scene { ripples: [swell], sun_height: 30, sun_direction: 270, depth: 120, glaze: :slate }
+  row = render(scene, 0, 4).pixels[(170 * 640 + 320) * 4..(170 * 640 + 356) * 4]
+  expect brightest_at(row, 2) < brightest_at(row, 1) < brightest_at(row, 0)
+}
+
+fn brightest_at(pixels: [u8], channel: Int) -> Int {
+  levels = List.filled_by(pixels.size / 4, at => pixels[at * 4 + channel])
+  levels.find_where(level => level == levels.max()) else panic("there are pixels")
 }

@@ -31,6 +31,7 @@ test "a ripple's settings change that ripple alone" {
 
   expect tab.texts(css(".shown"))[3..] == ["85%", "33 cm", "71 cm", "200°", "44/min"]
   expect tab.texts(css(".nudge")) == ["Cycles in the 12 s loop: 8.8 asked for, 9 used."]
+  expect (tab.attribute(css(".marker.chosen .heading"), "style") else "").contains(" 200deg")
   var scene = Preset.lagoon.scene()
   scene.ripples[1] = Ripple {
     x: 780,
@@ -78,6 +79,7 @@ test "the loop's panel shows each rippling wave's count, and draws it ending whe
   points = tab.attribute(css(".trace:last-child .given"), "points") else ""
   expect points.starts_with("0,-24.0 ") and points.ends_with(" 360,-24.0")
   expect points.contains(" 45,24.0 ") and points.contains(" 90,-24.0 ")
+  expect (tab.attribute(css(".trace:nth-child(2) .asked"), "points") else "").ends_with(" 360,24.0")
 }
 
 test "shortening the loop keeps the frame inside it" {
