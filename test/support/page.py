@@ -1,0 +1,62 @@
+"""Uses the page by its controls."""
+import base64
+import json
+
+from .browser import Tab, until
+
+# In centimeters, and in pixels to a centimeter.
+SHAPES = {"wide": (160, 90), "laptop": (160, 100), "ultrawide": (210, 90), "phone": (90, 200)}
+ZOOMS = {"Small": 8, "HD": 12, "4K": 24, "5K": 32}
+
+# In a loop of two seconds these make 2 and 3 cycles, so no two of its frames are alike.
+FRAME_COUNT = 60
+RIPPLES = [
+    {"x": 190, "y": 280, "wavelength": 30, "tempo": 55, "reach": 120},
+    {"x": 780, "y": 620, "wavelength": 21, "tempo": 85, "reach": 120},
+]
+
+CLICK = """label => {
+  const button = [...document.querySelectorAll("button")].find(it => it.textContent === label)
+  button?.click()
+  return button !== undefined
+}"""
+
+SEEK = """frame => {
+  const slider = document.querySelector("[aria-label=Frame]")
+  slider.value = frame
+  slider.dispatchEvent(new Event("input", { bubbles: true }))
+}"""
+
+
+class Page(Tab):
+    def __init__(self, browser, shape="wide", setup=""):
+        super().__init__(browser, setup)
+        self.shape = SHAPES[shape]
+        scene = json.dumps({"ripples": RIPPLES, "seconds": 2, "shape": shape})
+
+        # The second visit remembers the link's pool, so it never draws any other.
+        for path in [f"/site/#pool={base64.b64encode(scene.encode()).decode()}", "/site/?again"]:
+            self.visit(path)
+            until("the link's pool", lambda: self.text(".clock") == "0.0 / 2 s")
+
+    def text(self, selector):
+        return self.run("selector => document.querySelector(selector)?.textContent", selector)
+
+    def click(self, *labels):
+        for label in labels:
+            until(f"the button {label}", lambda: self.run(CLICK, label))
+
+    def seek(self, frame):
+        self.run(SEEK, frame)
+
+    def pixels_at(self, size):
+        return [side * ZOOMS[size] for side in self.shape]
+
+    def save(self, extension, size):
+        """Saves an mp4 or a png, and gives its path."""
+        width, height = self.pixels_at(size)
+        file = self.browser.downloads / f"pool-{width}x{height}.{extension}"
+        self.click("Save…", {"mp4": "Looping video", "png": "Still"}[extension], size, "Download")
+        outcome = until(file.name, lambda: self.text("dialog [role=alert]") or file.exists(), 480)
+        assert outcome is True, f"{file.name}: {outcome}"
+        return file

@@ -1,0 +1,88 @@
+"""Opens saved files in the browser, and compares their pictures with the page's canvas."""
+from .browser import Tab, until
+from .page import FRAME_COUNT
+
+# The average red, green and blue of each square centimeter of an element, by which pictures of
+# different sizes can be compared.
+SKETCH = """(selector, [columns, rows]) => {
+  const source = document.querySelector(selector)
+  const [width, height] = [source.videoWidth ?? source.width, source.videoHeight ?? source.height]
+  const pen = new OffscreenCanvas(width, height).getContext("2d", { willReadFrequently: true })
+  pen.drawImage(source, 0, 0)
+  const [pixels, zoom] = [pen.getImageData(0, 0, width, height).data, width / columns]
+  const sums = new Float64Array(columns * rows * 3)
+  for (let at = 0; at < width * height; at++) {
+    const square = Math.floor(at / width / zoom) * columns + Math.floor(at % width / zoom)
+    for (let color = 0; color < 3; color++) sums[square * 3 + color] += pixels[at * 4 + color]
+  }
+
+  return { size: [width, height], levels: Array.from(sums, sum => Math.round(sum / zoom ** 2)) }
+}"""
+
+OPEN = """async (tag, name) => {
+  const viewer = document.body.appendChild(document.createElement(tag))
+  viewer.src = URL.createObjectURL(await (await fetch(`/downloads/${name}`)).blob())
+  await new Promise((done, fail) => {
+    viewer.onload = viewer.onloadeddata = done
+    viewer.onerror = () => fail(new Error(`${name} can't be opened`))
+  })
+}"""
+
+SEEK_VIDEO = """frame => new Promise((done, fail) => {
+  const video = document.querySelector("video")
+  video.onseeked = () => done()
+  video.onerror = () => fail(new Error(video.error.message))
+  video.currentTime = (frame + 0.5) / 30
+})"""
+
+# The canvas is coarser than a file, which puts their sketches of one frame about 2.5 levels apart.
+# The next frame is about 6 away.
+MOST_DISTANCE = 3.2
+
+
+def distance(one, other):
+    """The average difference between two sketches, in levels from 0 to 255."""
+    return sum(abs(a - b) for a, b in zip(one["levels"], other["levels"])) / len(one["levels"])
+
+
+def frames_on_screen(page):
+    """A sketch of each frame of the loop. The page has to be at the first."""
+    until("the first picture", lambda: page.text(".meter"))
+    seen = [page.run(SKETCH, ".pool canvas", page.shape)]
+
+    def new_picture():
+        showing = page.run(SKETCH, ".pool canvas", page.shape)
+        return showing != seen[-1] and showing
+
+    for frame in range(1, FRAME_COUNT):
+        page.seek(frame)
+        seen.append(until(f"frame {frame}", new_picture))
+    return seen
+
+
+def open_file(browser, tag, file):
+    viewer = Tab(browser)
+    viewer.visit("/blank.html")
+    viewer.run(OPEN, tag, file.name)
+    return viewer
+
+
+def check_video(page, size, frames=range(FRAME_COUNT)):
+    """Saves a video, and expects it to be one loop that has these frames in their places."""
+    on_screen = frames_on_screen(page)
+    file = page.save("mp4", size)
+    player = open_file(page.browser, "video", file)
+    seconds = player.run("() => document.querySelector('video').duration")
+    assert seconds == 2, f"{file.name} lasts {seconds} s"
+    for frame in frames:
+        player.run(SEEK_VIDEO, frame)
+        played = player.run(SKETCH, "video", page.shape)
+        assert played["size"] == page.pixels_at(size), f"{file.name} is {played['size']}"
+        before, own, after = (
+            distance(played, on_screen[(frame + step) % FRAME_COUNT]) for step in (-1, 0, 1)
+        )
+        assert own < min(before, after, MOST_DISTANCE), (
+            f"frame {frame} of {file.name} is {own:.1f} levels from the page's, "
+            f"and {before:.1f} and {after:.1f} from those on either side"
+        )
+    return file.read_bytes()
