@@ -68,7 +68,7 @@ def open_file(browser, tag, file):
 
 
 def check_video(page, size, frames=range(FRAME_COUNT)):
-    """Saves a video, and expects it to be one loop that has these frames in their places."""
+    """Saves a video, expects one loop with these frames in their places, and gives its codec."""
     on_screen = frames_on_screen(page)
     file = page.save("mp4", size)
     player = open_file(page.browser, "video", file)
@@ -85,4 +85,4 @@ def check_video(page, size, frames=range(FRAME_COUNT)):
             f"frame {frame} of {file.name} is {own:.1f} levels from the page's, "
             f"and {before:.1f} and {after:.1f} from those on either side"
         )
-    return file.read_bytes()
+    return file.read_bytes().partition(b"stsd")[2][12:16]

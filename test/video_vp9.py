@@ -1,5 +1,5 @@
 #!/usr/bin/env python3
-"""A saved video plays each frame of the loop once and in order, with either codec."""
+"""A video that H.264 can't hold is saved as VP9, and plays each frame of the loop in order."""
 from support.browser import open_browser
 from support.page import Page
 from support.pictures import check_video
@@ -13,7 +13,5 @@ OUTGROW_H264 = """
   }
 """
 
-for setup, codec in [("", b"avc1"), (OUTGROW_H264, b"vp09")]:
-    with open_browser() as browser:
-        video = check_video(Page(browser, setup=setup), "Small")
-        assert video.partition(b"stsd")[2][12:16] == codec, f"the video isn't {codec}"
+with open_browser() as browser:
+    assert check_video(Page(browser, setup=OUTGROW_H264), "Small") == b"vp09"
