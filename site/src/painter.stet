@@ -21,9 +21,11 @@ pub fn paint(shot: Shot) -> Painting? {
   Painting { image, meter: drawn.meter }
 }
 
-pub fn Painting.put_on(self, canvas: HTMLCanvasElement) {
+// Returns false if the browser won't draw on the canvas.
+pub fn Painting.put_on(self, canvas: HTMLCanvasElement) -> Bool {
   if canvas.width != @image.width { canvas.width = @image.width }
   if canvas.height != @image.height { canvas.height = @image.height }
-  pen = canvas.get_context("2d") else return
+  pen = canvas.get_context("2d") else return false
   pen.put_image_data(@image, 0, 0)
+  true
 }

@@ -98,11 +98,11 @@ action draw(canvas: HTMLCanvasElement, shot: Shot, number: Int) {
   start = Clock.monotonic()
   painted = await painter.paint(shot)
   @finished += 1
-  @has_failed = painted is none
+  if painted is none { @has_failed = true }
   painting = painted else return
   @pace.record(shot.zoom, F64((Clock.monotonic() - start).ms()))
   if number < @showing { return }
   @showing = number
   @meter = painting.meter
-  painting.put_on(canvas)
+  @has_failed = not painting.put_on(canvas)
 }

@@ -1,5 +1,6 @@
 // Turns the scene into a file to keep.
 import browser
+import tasks
 import widgets/toasts
 import ./painter { Shot }
 import ./pool/field { Zoom }
@@ -49,13 +50,19 @@ pub fn save(format: Format, shot: Shot) {
 task work {
   run while @job is some(job)
 
-  if await make(job.format, job.shot) is some(made) {
-    deliver(made, job.format, job.shot)
-  } else {
+  // A browser that's short of memory or lacks a feature may throw, which is a panic here.
+  is_saved = await tasks.isolated(() => await try_to_save(job)) catch _ { false }
+  if not is_saved {
     @problem = "This browser couldn't make that {job.format.name}. Try a smaller size."
   }
 
   @job = none
+}
+
+fn try_to_save(wanted: Job) -> Bool {
+  made = await make(wanted.format, wanted.shot) else return false
+  deliver(made, wanted.format, wanted.shot)
+  true
 }
 
 fn deliver(made: Blob, format: Format, shot: Shot) {

@@ -68,6 +68,7 @@ test "a video holds exactly one loop, even after one has been canceled" {
   expect tab.downloads().is_empty()
 
   for button in ["Save…", "Small"] { tab.click(button) }
+  expect tab.count(css("dialog .alert")) == 0
   expect tab.has_text(css(".summary"), "A 1280 × 720 MP4 of one 2-second loop")
   file = download(tab)
   expect file.name == "pool-1280x720.mp4"

@@ -30,5 +30,5 @@ pub view Gallery() {
 
 fn draw_thumbnail(canvas: HTMLCanvasElement, preset: Preset) {
   painting = await painter.paint(Shot { scene: preset.scene(), frame: 0, zoom: 2 }) else return
-  painting.put_on(canvas)
+  _ = painting.put_on(canvas)
 }

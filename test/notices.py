@@ -1,0 +1,57 @@
+#!/usr/bin/env python3
+"""A browser that can't draw or save says so, and doesn't leave anyone waiting."""
+from support.browser import open_browser, until
+from support.page import Page
+
+CANT_DRAW = "The pool couldn't be drawn. Try reloading the page."
+NO_PEN = "HTMLCanvasElement.prototype.getContext = OffscreenCanvas.prototype.getContext = () => null"
+
+NO_MEMORY = """
+  window.ImageData = class extends ImageData {
+    constructor(pixels, width, height) {
+      if (width > 1000) throw new RangeError("Out of memory")
+      super(pixels, width, height)
+    }
+  }
+"""
+
+DROP_A_FRAME = """
+  const encode = VideoEncoder.prototype.encode
+  VideoEncoder.prototype.encode = function (frame, options) {
+    if (frame.timestamp !== 2_000_000) encode.call(this, frame, options)
+  }
+"""
+
+
+def expect_text(page, selector, expected, seconds=60):
+    found = until(expected, lambda: page.text(selector), seconds)
+    assert found.startswith(expected), found
+
+
+def expect_refusal(page, kind):
+    page.click("Save…", *{"still": ["Still", "HD"], "video": ["Small"]}[kind], "Download")
+    notice = f"This browser couldn't make that {kind}. Try a smaller size."
+    expect_text(page, "dialog [role=alert]", notice, seconds=240 if kind == "video" else 60)
+    assert page.text("[aria-busy=true]") is None
+    assert not list(page.browser.downloads.glob("*"))
+    page.click("Cancel")
+
+
+for missing in ["/worker", ".wasm"]:
+    with open_browser(missing) as browser:
+        page = Page(browser)
+        expect_text(page, ".pool [role=alert]", CANT_DRAW)
+        page.click("Find the sharpest depth")
+        expect_text(page, ".toast", "The search couldn't run.")
+        expect_refusal(page, "still")
+        expect_refusal(page, "video")
+
+with open_browser() as browser:
+    page = Page(browser, setup=NO_PEN)
+    expect_text(page, ".pool [role=alert]", CANT_DRAW)
+    expect_refusal(page, "still")
+
+    expect_refusal(Page(browser, setup="delete window.OffscreenCanvas"), "still")
+    expect_refusal(Page(browser, setup=NO_MEMORY), "still")
+    expect_refusal(Page(browser, setup="delete window.VideoEncoder"), "video")
+    expect_refusal(Page(browser, setup=DROP_A_FRAME), "video")
