@@ -45,8 +45,8 @@ def distance(one, other):
     return sum(abs(a - b) for a, b in zip(one["levels"], other["levels"])) / len(one["levels"])
 
 
-def frames_on_screen(page):
-    """A sketch of each frame of the loop. The page has to be at the first."""
+def frames_on_screen(page, count=FRAME_COUNT):
+    """Steps through the loop from its start, and gives a sketch of each frame."""
     until("the first picture", lambda: page.text(".meter"))
     seen = [page.run(SKETCH, ".pool canvas", page.shape)]
 
@@ -54,7 +54,7 @@ def frames_on_screen(page):
         showing = page.run(SKETCH, ".pool canvas", page.shape)
         return showing != seen[-1] and showing
 
-    for frame in range(1, FRAME_COUNT):
+    for frame in range(1, count):
         page.seek(frame)
         seen.append(until(f"frame {frame}", new_picture))
     return seen
