@@ -95,6 +95,11 @@ fn encode_loop(encoder: VideoEncoder, scene: Scene, zoom: Zoom) {
 }
 
 fn video_frame(planes: [u8], scene: Scene, zoom: Zoom, number: Int) -> VideoFrame {
+  // Each frame of the video is the loop's own picture for that moment.
+  tested claim if number >= run_up {
+    planes == engine.render_for_video(scene, u16(number - run_up), zoom)
+  }
+
   VideoFrame(
     Uint8Array(planes),
     format: :i420,

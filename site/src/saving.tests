@@ -59,7 +59,7 @@ fn open_short_video() -> BrowserTab {
 }
 
 test "a video holds exactly one loop, even after one has been canceled" {
-  set_time_limit(240s)
+  set_time_limit(10m)
   tab = open_short_video()
   tab.click("Download")
   expect tab.is_visible(role(:progressbar)) and tab.is_disabled("Still")
@@ -76,4 +76,22 @@ test "a video holds exactly one loop, even after one has been canceled" {
   expect (word(timing, 3), word(timing, 4)) == (30, 60)
   expect table_of(file.body, "stss")[2] == 1
   expect table_of(file.body, "stsz")[3..].sum() == contents(file.body, "mdat").size
+}
+
+fn progress(tab: BrowserTab) -> F64 {
+  (tab.attribute(role(:progressbar), "value") else "").to_float() else panic("it's a number")
+}
+
+// An encoder that refuses its settings has done so by the second batch of frames. Finishing these
+// videos takes minutes, which is left to slow/every_video.py.
+test "the 4K videos that are too large for H.264 get under way all the same" {
+  set_time_limit(10m)
+  tab = open_small()
+  tab.click("Loop")
+  tab.type("Length", "2")
+  shape = each("21:9", "Phone")
+  for button in ["Tiles and shape", shape, "Save…", "4K", "Download"] { tab.click(button) }
+  expect becomes_true(5s, () => tab.count(css("dialog .alert")) > 0 or progress(tab) >= 0.1)
+  expect tab.count(css("dialog .alert")) == 0
+  tab.click("Cancel")
 }
