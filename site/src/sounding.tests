@@ -29,7 +29,18 @@ test "the search sets the sharpest depth, and its chart lasts while it's true" {
   tab.click("Undo")
   expect tab.value("Depth") == "30" and tab.count(css(".sharpness rect")) == 57
   tab.type("Sun height", "40")
+  expect_no_answer_until_undo(tab)
+  tab.click("Loop")
+  tab.type("Length", "7")
+  expect_no_answer_until_undo(tab)
+  for step in ["Tiles and shape", "16:10"] { tab.click(step) }
+  expect_no_answer_until_undo(tab)
+}
+
+fn expect_no_answer_until_undo(tab: BrowserTab) {
   expect tab.count(css(".sharpness rect")) == 0 and tab.count(css(".peak")) == 0
+  tab.click("Undo")
+  expect tab.texts(css(".peak")) == ["115 cm"]
 }
 
 test "a search stops if the ripples change under it" {

@@ -16,18 +16,26 @@ pub data Trial { depth: Depth, sharpness: Int }
 
 pub fn all_depths() -> List<Depth> {
   claim every depth: Depth { result.has(depth) }
+  claim every at in 1..result.size { result[at - 1] < result[at] }
 
   List.filled_by(57, step => 20 + 5 * step)
 }
 
 pub fn try_depth(scene: Scene, depth: Depth) -> Trial {
+  claim result.depth == depth
+
+  // Every pool is judged on the same tiles, so the choice of them can't affect a score.
+  Trial { depth, sharpness: score(Scene { ..scene, depth, glaze: :aqua, tile_size: :small }) }
+}
+
+fn score(scene: Scene) -> Int {
   var total = 0.0
   for moment in moments {
     frame = u16(rhythm.frame_count(scene.seconds) * moment / 1000)
-    total += sharpness(caustics.light(Scene { ..scene, depth }, frame, judging_zoom).floor)
+    total += sharpness(caustics.light(scene, frame, judging_zoom).floor)
   }
 
-  Trial { depth, sharpness: (total * 1_000_000.0).to_int_clamped() }
+  (total * 1_000_000.0).to_int_clamped()
 }
 
 // How much the light changes from one pixel to the next, for how much it varies in all. Thin lines
@@ -65,4 +73,10 @@ pub fn sharpest(trials: [Trial]) -> Trial? {
 // Whether two scenes differ only in what has no bearing on the sharpest depth.
 pub fn are_alike(scene: Scene, other: Scene) -> Bool {
   scene == Scene { ..other, depth: scene.depth, glaze: scene.glaze, tile_size: scene.tile_size }
+}
+
+// A search's scores are kept for any scene that's alike, and a new search would give the same ones.
+pub proof fn kept_scores_are_never_stale(scene: Scene, other: Scene, depth: Depth) {
+  require are_alike(scene, other)
+  claim try_depth(scene, depth) == try_depth(other, depth)
 }

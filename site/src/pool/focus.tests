@@ -33,3 +33,24 @@ test "the grain of the wildest water isn't mistaken for sharp lines" {
   scene = Scene { ripples, sun_height: 30 }
   expect try_depth(scene, each(100, 200, 300)).sharpness < try_depth(scene, 20).sharpness
 }
+
+test "a search still holds after a change of depth or tiles, and after no other" {
+  ripple = Ripple { x: 100, y: 200 }
+  scene = Scene { ripples: [ripple] }
+  expect are_alike(scene, Scene { ..scene, depth: 35, glaze: :rose, tile_size: :large })
+  for changed in [
+    Scene { ..scene, shape: :phone },
+    Scene { ..scene, seconds: 7 },
+    Scene { ..scene, sun_height: 40 },
+    Scene { ..scene, sun_direction: 10 },
+    Scene { ..scene, ripples: [Ripple { ..ripple, tempo: 50 }] },
+  ] {
+    expect not are_alike(scene, changed)
+    expect try_depth(scene, 100) != try_depth(changed, 100)
+  }
+}
+
+test "a tie goes to the shallower pool" {
+  expect sharpest(all_depths().map(depth => Trial { depth, sharpness: min(depth, 90) }))?.depth
+    == 90
+}
