@@ -68,7 +68,9 @@ pub fn light(scene: Scene, frame: u16, zoom: Zoom) -> Lighting {
   claim floor.total() == floor.width * floor.rows.size * sunlight
 
   // With all ripples off, the floor is lit evenly.
-  claim if (every ripple in scene.ripples { not ripple.is_on }) { floor.is_lit_by(sunlight) }
+  claim if (every ripple in scene.ripples { not ripple.is_on }) {
+    floor.is_lit_by(sunlight) and result.mesh.is_flat()
+  }
 
   mesh = refraction.bend(scene, surface.slopes(scene, frame))
   Lighting { floor: gather(mesh, zoom), mesh }

@@ -21,6 +21,16 @@ pub data Meter { darkest: F64, average: F64, brightest: F64 }
 pub data Picture { width: Size, height: Size, pixels: List<u8>, meter: Meter }
 
 pub fn render(scene: Scene, frame: u16, zoom: Zoom) -> Picture {
+  spec area = result.width * result.height
+  claim result.width == scene.shape.width * zoom and result.height == scene.shape.height * zoom
+  claim result.pixels.size == 4 * area
+  claim result.meter.average == 1.0
+
+  // With all ripples off, the floor looks evenly lit too.
+  claim if (every ripple in scene.ripples { not ripple.is_on }) {
+    is_evenly_lit(result.pixels, area, result.width, scene, Tiling(scene, zoom))
+  }
+
   lighting = caustics.light(scene, frame, zoom)
   Picture {
     width: lighting.floor.width,
@@ -30,10 +40,39 @@ pub fn render(scene: Scene, frame: u16, zoom: Zoom) -> Picture {
   }
 }
 
+// Whether each of the first `count` pixels shows the tile that's right under it, in a light that's
+// the same everywhere.
+spec fn is_evenly_lit(pixels: [u8], count: Int, width: Int, scene: Scene, tiling: Tiling) -> Bool {
+  every at in 0..count { shows(pixels, at, calm_color(scene, tiling, width, at)) }
+}
+
+spec fn calm_color(scene: Scene, tiling: Tiling, width: Int, at: Int) -> Color {
+  opaque
+  in_calm_light(scene, tiling.color_at(at % width * steps_per_pixel, at / width * steps_per_pixel))
+}
+
+spec fn in_calm_light(scene: Scene, tile: Color) -> Color {
+  one_sun = Color { red: 1.0, green: 1.0, blue: 1.0 }
+  tint = water_tint(scene)
+  lit(tile, sun_color(scene).filtered_by(tint).filtered_by(one_sun), sky.filtered_by(tint))
+}
+
+spec fn shows(pixels: [u8], at: Int, color: Color) -> Bool {
+  pixels[at * 4] == expose(color.red)
+    and pixels[at * 4 + 1] == expose(color.green)
+    and pixels[at * 4 + 2] == expose(color.blue)
+}
+
 fn measure(floor: Floor) -> Meter {
+  claim if floor.total() == floor.width * floor.rows.size * sunlight { result.average == 1.0 }
+
   var darkest = sunlight, brightest = 0, total = 0
-  for row in floor.rows {
-    for light in row {
+  for y, row in floor.rows {
+    invariant total == floor.rows[..y].sum(done => done.sum())
+
+    for x, light in row {
+      invariant total == floor.rows[..y].sum(done => done.sum()) + row[..x].sum()
+
       darkest = min(darkest, light)
       brightest = max(brightest, light)
       total += light
@@ -55,25 +94,58 @@ fn sun_color(scene: Scene) -> Color {
 }
 
 fn paint(scene: Scene, lighting: Lighting, zoom: Zoom) -> List<u8> {
+  spec area = lighting.floor.width * lighting.floor.rows.size
+  spec is_calm = lighting.mesh.is_flat() and lighting.floor.is_lit_by(sunlight)
+  claim result.size == 4 * area
+  claim if is_calm {
+    is_evenly_lit(result, area, lighting.floor.width, scene, Tiling(scene, zoom))
+  }
+
   (rows, width) = (lighting.floor.rows[..], lighting.floor.width)
   tiling = Tiling(scene, zoom)
   sun = sun_color(scene).filtered_by(water_tint(scene))
   shade = sky.filtered_by(water_tint(scene))
+  prove identical(sun, sun_color(scene).filtered_by(water_tint(scene)))
+  prove identical(shade, sky.filtered_by(water_tint(scene)))
   fringe = refraction.blue_fringe(scene) * F64(zoom)
   (right, below) = (fringe.x.round().to_int_clamped(), fringe.y.round().to_int_clamped())
 
   var pixels = List.filled(width * rows.size * 4, u8(255))
   for y, greens in rows {
+    invariant if is_calm { is_evenly_lit(pixels, y * width, width, scene, tiling) }
+
     reds = rows[wrap(y + below, rows.size)]
     blues = rows[wrap(y - below, rows.size)]
     shifts = lighting.mesh.row(y, zoom)
     for x, green in greens {
+      invariant if is_calm { is_evenly_lit(pixels, y * width + x, width, scene, tiling) }
+
       (red, blue) = (reds[wrap(x + right, width)], blues[wrap(x - right, width)])
       direct = sun.filtered_by(Color { red: suns(red), green: suns(green), blue: suns(blue) })
       tile = tiling.color_at(
         x * steps_per_pixel + shifts.across[x] / sway_divisor,
         y * steps_per_pixel + shifts.down[x] / sway_divisor,
       )
+      prove (y * width + x) % width == x and (y * width + x) / width == y
+      prove if is_calm { red == sunlight and green == sunlight and blue == sunlight }
+      prove identical(suns(sunlight), 1.0)
+      prove if is_calm {
+        identical(direct, sun.filtered_by(Color { red: 1.0, green: 1.0, blue: 1.0 }))
+      }
+
+      prove if is_calm { shifts.across[x] == 0 and shifts.down[x] == 0 }
+      prove if is_calm {
+        identical(tile, tiling.color_at(x * steps_per_pixel, y * steps_per_pixel))
+      }
+
+      prove if is_calm {
+        identical(lit(tile, direct, shade), in_calm_light(scene, tile))
+      }
+
+      prove if is_calm {
+        identical(lit(tile, direct, shade), calm_color(scene, tiling, width, y * width + x))
+      }
+
       put(edit pixels, y * width + x, lit(tile, direct, shade))
     }
   }

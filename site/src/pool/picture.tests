@@ -39,15 +39,30 @@ test "the picture is bright just where the light gathers" {
   }
 }
 
-test "under calm water, every pixel's color depends on its tile alone" {
-  scene = Scene { sun_height: 35, depth: 200 }
-  (pixels, tiling) = (render(scene, 9, 2).pixels, Tiling(scene, 2))
-  var shown = Map<u64, u8>()
-  for at in 0..320 * 180 {
-    tile = tiling.color_at(at % 320 * steps_per_pixel, at / 320 * steps_per_pixel)
-    first = shown.get_or_insert(tile.green.bits(), pixels[at * 4 + 1])
-    expect pixels[at * 4 + 1] == first
+// Expects the pixels that have the same tile color under them to be the same, and opaque.
+fn expect_even_light(scene: Scene, frame: u16, zoom: Zoom) {
+  (picture, tiling) = (render(scene, frame, zoom), Tiling(scene, zoom))
+  var shown = Map<(Int, u64), u8>()
+  for at in 0..picture.width * picture.height {
+    (x, y) = (at % picture.width, at / picture.width)
+    tile = tiling.color_at(x * steps_per_pixel, y * steps_per_pixel)
+    for channel, level in [tile.red, tile.green, tile.blue] {
+      byte = picture.pixels[at * 4 + channel]
+      first = shown.get_or_insert((channel, level.bits()), byte)
+      expect byte == first
+    }
+
+    expect picture.pixels[at * 4 + 3] == 255
   }
+}
+
+test "under calm water, every pixel's color depends on its tile alone" {
+  expect_even_light(Scene { sun_height: 35, depth: 200 }, 9, 2)
+}
+
+test "any pool looks evenly lit once its ripples are switched off" (scene: Scene, frame: u16) {
+  ripples = scene.ripples.map(ripple => Ripple { ..ripple, is_on: false })
+  expect_even_light(Scene { ..scene, ripples }, frame, 1)
 }
 
 test "a line is blue on the side toward a low sun, and red on the other" {
