@@ -5,6 +5,7 @@ import ./field { Zoom, steps_per_pixel }
 import ./floor { Floor, sunlight, suns, wrap }
 import ./refraction
 import ./scene { Scene }
+import ./surface
 import ./tiles { Tiling }
 
 // The water bends the view of the tiles too. In full, that would be too restless to look at.
@@ -162,4 +163,14 @@ inline fn put(edit pixels: [u8], at: Int, color: Color) {
   pixels[at * 4] = expose(color.red)
   pixels[at * 4 + 1] = expose(color.green)
   pixels[at * 4 + 2] = expose(color.blue)
+}
+
+// One loop later, the picture is the same to the last byte.
+pub proof fn picture_repeats(scene: Scene, frame: u16, later: u16, zoom: Zoom) {
+  require later == frame + 30 * scene.seconds
+  claim if render(scene, frame, zoom) returns first {
+    if render(scene, later, zoom) returns second { second.pixels == first.pixels }
+  }
+
+  surface.water_repeats(scene, frame, later)
 }

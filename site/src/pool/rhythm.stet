@@ -63,6 +63,7 @@ pub fn frames_to_record(seconds: LoopSeconds, run_up: Size) -> List<u16> {
   require run_up <= frame_count(seconds)
   claim result.size == run_up + frame_count(seconds)
   claim every frame in 0..frame_count(seconds) { result[run_up + frame] == frame }
+  claim every at in 0..run_up { result[at] == frame_count(seconds) - run_up + at }
 
   count = frame_count(seconds)
   List.filled_by(run_up + count, at => u16((at - run_up).floor_mod(count)))

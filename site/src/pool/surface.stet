@@ -14,9 +14,8 @@ const full_curvature = 0.05
 // where the fade is `1 - (radius / reach)²`.
 type Wave { kind: Kind, heading: Vector, amplitude: F64, wavenumber: F64, reach: F64, angle: F64 }
 
-fn Wave.new(ripple: Ripple, seconds: rhythm.LoopSeconds, frame: u16) -> Wave {
+fn Wave.new(ripple: Ripple, seconds: rhythm.LoopSeconds, phase: Int) -> Wave {
   wavenumber = tau / F64(ripple.wavelength)
-  phase = rhythm.phase(ripple.tempo, seconds, frame)
   Wave {
     kind: ripple.kind,
     heading: Vector.toward(ripple.heading),
@@ -49,14 +48,38 @@ fn Wave.slope(self, offset: Vector) -> Vector {
 
 // The water's slope at every whole centimeter, row by row.
 pub fn slopes(scene: Scene, frame: u16) -> List<Vector> {
+  claim result.size == scene.shape.width * scene.shape.height
   claim if scene.is_calm() {
     every slope in result { identical(slope, Vector {}) }
   }
 
+  add_waves(scene, phases(scene, frame))
+}
+
+// Time reaches the water through these alone, so the water repeats whenever they do.
+fn phases(scene: Scene, frame: u16) -> List<Int> {
+  scene.ripples.map(ripple => rhythm.phase(ripple.tempo, scene.seconds, frame))
+}
+
+pub proof fn water_repeats(scene: Scene, frame: u16, later: u16) {
+  require later == frame + rhythm.frame_count(scene.seconds)
+  claim identical(slopes(scene, later), slopes(scene, frame))
+
+  prove every ripple in scene.ripples {
+    rhythm.phase(ripple.tempo, scene.seconds, later)
+      == rhythm.phase(ripple.tempo, scene.seconds, frame)
+  } by {
+    rhythm.phase_repeats(ripple.tempo, scene.seconds, frame, later)
+  }
+
+  prove phases(scene, later) == phases(scene, frame)
+}
+
+fn add_waves(scene: Scene, wave_phases: [Int]) -> List<Vector> {
   var total = List.filled(scene.shape.width * scene.shape.height, Vector {})
-  for ripple in scene.ripples {
+  for at, ripple in scene.ripples {
     if ripple.is_on {
-      add_wave(edit total, scene.shape, ripple, Wave(ripple, scene.seconds, frame))
+      add_wave(edit total, scene.shape, ripple, Wave(ripple, scene.seconds, wave_phases[at]))
     }
   }
 
