@@ -23,6 +23,20 @@ test "a crest and a trough are lenses of the power that optics gives them" {
   expect (F64(line) / F64(8 * sunlight) - 5.27).abs() < 0.15
 }
 
+test "a swell that heads down the picture focuses just as one that heads across it" {
+  across = one_swell(each(80, 160, 240))
+  down = Scene { ..across, ripples: [Ripple { ..across.ripples[0], heading: 180 }] }
+  (row, rows) = (light(across, 0, 4).floor.rows[180], light(down, 0, 4).floor.rows)
+
+  // Softening goes row by row, so it blurs a sharp edge a little differently each way. The running
+  // totals show where the light is without depending on that.
+  for step in -28..=32 by 4 {
+    from_across = row[288..320 + step].sum()
+    from_down = rows[148..180 + step].sum(each => each[320])
+    expect (F64(from_down) / F64(from_across) - 1.0).abs() < 0.01
+  }
+}
+
 test "the bright line travels along the swell's heading" {
   expect brightness(one_swell(80), 90, 88, 45) > 1.8
   expect brightness(one_swell(80), 90, 80, 45) < 0.7

@@ -36,3 +36,5 @@ pub inline fn expose(light: F64) -> u8 {
 }
 
 expect expose(0.0) == 0 and expose(1.0) == 207 and expose(1000.0) == 255
+expect Color.from_hex(0xff0000) == Color { red: 1.0, green: 0.0, blue: 0.0 }
+expect Color.from_hex(0x0000ff) == Color { red: 0.0, green: 0.0, blue: 1.0 }

@@ -1,3 +1,4 @@
+import ./floor { Span }
 import ./scene { Ripple, Strength }
 
 fn sharpest_depth(strength: Strength) -> Int {
@@ -53,4 +54,16 @@ test "a search still holds after a change of depth or tiles, and after no other"
 test "a tie goes to the shallower pool" {
   expect sharpest(all_depths().map(depth => Trial { depth, sharpness: min(depth, 90) }))?.depth
     == 90
+}
+
+test "a line is as sharp whichever way it runs" {
+  var upright = Floor.dark(4, 4), level = Floor.dark(4, 4)
+  (thin, long) = (Span { start: 0, end: 256 }, Span { start: 0, end: 1024 })
+  for _ in 0..16 {
+    upright.shine(thin, long)
+    level.shine(long, thin)
+  }
+
+  // Across the line the light goes 4, 0, 0, 0, so its edges come to 32 and its contrast to 12.4.
+  expect (sharpness(each(upright, level)) - 32.0 / 12.4).abs() < 0.000001
 }

@@ -1,5 +1,5 @@
 import ./presets { Preset }
-import ./scene { Ripple, Shape }
+import ./scene { Kind, Ripple, Shape }
 
 test "a picture has its shape's size, and calm water meters as even" (shape: Shape) {
   picture = render(Scene { shape }, 0, 1)
@@ -79,9 +79,42 @@ test "a line is blue on the side toward a low sun, and red on the other" {
   scene = Scene { ripples: [swell], sun_height: 30, sun_direction: 270, depth: 120, glaze: :slate }
   row = render(scene, 0, 4).pixels[(170 * 640 + 320) * 4..(170 * 640 + 356) * 4]
   expect brightest_at(row, 2) < brightest_at(row, 1) < brightest_at(row, 0)
+
+  turned = Scene { ..scene, ripples: [Ripple { ..swell, heading: 180 }], sun_direction: 0 }
+  pixels = render(turned, 0, 4).pixels
+  column = List.filled_by(36 * 4, at => pixels[((180 + at / 4) * 640 + 310) * 4 + at % 4])
+  expect brightest_at(column, 2) < brightest_at(column, 1) < brightest_at(column, 0)
 }
 
 fn brightest_at(pixels: [u8], channel: Int) -> Int {
   levels = List.filled_by(pixels.size / 4, at => pixels[at * 4 + channel])
   levels.find_where(level => level == levels.max()) else panic("there are pixels")
+}
+
+fn corner_color(scene: Scene) -> List<Int> {
+  render(scene, 0, 1).pixels[..3].map(byte => Int(byte))
+}
+
+test "deep water takes the red first and the blue last, and a low sun is warmer" {
+  (shallow, deep) = (corner_color(Scene { depth: 20 }), corner_color(Scene { depth: 300 }))
+  expect shallow[0] - deep[0] > shallow[1] - deep[1] > shallow[2] - deep[2] > 0
+  (noon, evening) = (corner_color(Scene { sun_height: 90 }), corner_color(Scene { sun_height: 30 }))
+  expect evening[0] > noon[0] and evening[2] < noon[2]
+}
+
+test "the tiles sway an eighth as far as the light is bent" {
+  var lighting = caustics.light(Scene {}, 0, 1)
+  still = paint(Scene {}, lighting, 1)
+  lighting.mesh.across.knots.fill(8 * field.units_per_centimeter)
+  lighting.mesh.down.knots.fill(16 * field.units_per_centimeter)
+  expect paint(Scene {}, lighting, 1)[..400] == still[(2 * 160 + 1) * 4..][..400]
+}
+
+// Eight ripples in one place make the steepest water, which turns some faces away from a low sun.
+test "the steepest water can be drawn" {
+  set_time_limit(120s)
+  (kind, wavelength, reach) = (each(Kind.rings, Kind.swell), each(8, 60), each(20, 160))
+  ripples = List.filled(8, Ripple { x: 1000, y: 0, kind, wavelength, reach, strength: 100 })
+  meter = render(Scene { ripples, depth: 300, sun_height: 30 }, 0, each(1, 8)).meter
+  expect meter.darkest < meter.average < meter.brightest
 }

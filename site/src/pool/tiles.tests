@@ -24,3 +24,19 @@ test "the lido's lane runs along the middle, whichever way up the picture is" {
   expect tiling.color_at(in_lane.0 * steps_per_pixel, in_lane.1 * steps_per_pixel).green < 0.2
   expect tiling.color_at(beside.0 * steps_per_pixel, beside.1 * steps_per_pixel).green > 0.7
 }
+
+// The proof that a calm floor looks even takes the tiles' colors as it finds them.
+test "every tile is a shade of its glaze, with plain grout above it and to its left" {
+  scene = Scene { shape: Shape.all[each(0..4)], tile_size: TileSize.all[each(0..3)], glaze: :jade }
+  (pale, deep) = (Color.from_hex(0x44c8a4), Color.from_hex(0x1c9c88))
+  (tiling, side) = (Tiling(scene, 20), 2 * scene.tile_size.millimeters * steps_per_pixel)
+  for y in 0..scene.shape.height * 20 * steps_per_pixel by side {
+    for x in 0..scene.shape.width * 20 * steps_per_pixel by side {
+      face = tiling.color_at(x + side / 2, y + side / 2)
+      expect deep.red <= face.red <= pale.red and deep.green <= face.green <= pale.green
+      expect deep.blue <= face.blue <= pale.blue
+      expect tiling.color_at(x + side / 2, y) == Color.from_hex(0x28706a)
+      expect tiling.color_at(x, y + side / 2) == Color.from_hex(0x28706a)
+    }
+  }
+}
