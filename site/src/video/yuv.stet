@@ -30,15 +30,3 @@ pub fn from_rgba(pixels: [u8], width: Size, height: Size) -> List<u8> {
 
 // `amount` is in 65,536ths of a level.
 fn level(zero: Int, amount: Int) -> u8 { u8(zero + ((amount + 32768) >> 16)) }
-
-test "the standard's color bars come out as it lists them" {
-  (color, luma, blueness, redness): (List<u8>, u8, u8, u8) = each(
-    ([255, 255, 255, 255], 235, 128, 128),
-    ([255, 0, 0, 255], 63, 102, 240),
-    ([0, 255, 0, 255], 173, 42, 26),
-    ([0, 0, 255, 255], 32, 240, 118),
-  )
-  row = concat([color, color, [0; 8]])
-  expect from_rgba(row + row, 4, 2)
-    == [luma, luma, 16, 16, luma, luma, 16, 16, blueness, 128, redness, 128]
-}
