@@ -13,12 +13,14 @@ pub action copy_link() {
   skip if running
 
   (page, _) = window.location.href.cut('#')
-  if await Clipboard.write("{page}#{prefix}{codec.base64(json.encode(studio.scene))}") {
+  if await Clipboard.write("{page}#{prefix}{write_scene(studio.scene)}") {
     toasts.show("Copied a link to this pool.", kind: :success)
   } else {
     toasts.show("This browser wouldn't copy the link.", kind: :error)
   }
 }
+
+fn write_scene(scene: Scene) -> Text { codec.base64(json.encode(scene)) }
 
 fn read_scene(code: Str) -> Scene? {
   bytes = try codec.from_base64(code)
@@ -38,4 +40,8 @@ task open_link {
 
   // Otherwise a reload would open the link again, over any changes.
   router.replace("#")
+}
+
+test "every pool comes back from its link" (scene: Scene) {
+  expect read_scene(write_scene(scene)) == scene
 }

@@ -28,7 +28,8 @@ test "a link that's pasted into an open page is opened too" {
 }
 
 test "a link that's cut short or out of range is refused" {
-  code = each("eyJyaXBwbGVzIjpb", codec.base64(`{"depth":99999}`))
+  nine_ripples = `{"ripples":[` + List.filled(9, `{"x":1,"y":1}`).join(",") + "]}"
+  code = each("eyJyaXBwbGVzIjpb", codec.base64(`{"depth":99999}`), codec.base64(nine_ripples))
   tab = open_small(address: "/#pool={code}")
   expect tab.has_text(css(".toast"), "its pool couldn't be opened")
   expect_picture(tab, Preset.lagoon.scene())

@@ -52,6 +52,20 @@ test "a search stops if the ripples change under it" {
   expect tab.value("Depth") == "30" and tab.is_visible("The pool changed, so the search stopped.")
 }
 
+test "a search that was stopped partway gives no answer, even for the pool that it began on" {
+  set_time_limit(120s)
+  tab = open_small()
+  tab.click(button)
+  expect becomes_true(5s, () => tab.count(css(".sharpness rect")) > 0)
+  for step in ["Tiles and shape", "Phone"] { tab.click(step) }
+  wait_for_search(tab)
+  tab.click("Undo")
+  expect 0 < tab.count(css(".sharpness rect")) < 57 and tab.count(css(".peak")) == 0
+  tab.click(button)
+  wait_for_search(tab)
+  expect tab.value("Depth") == "115" and tab.count(css(".sharpness rect")) == 57
+}
+
 test "a depth that's chosen during a search is kept" {
   set_time_limit(120s)
   tab = open_small()
