@@ -37,6 +37,11 @@ test "a swell that heads down the picture focuses just as one that heads across 
   }
 }
 
+test "even the finest line has a soft edge" {
+  row = light(one_swell(160), 0, 2).floor.rows[90]
+  for x in 1..row.size { expect max(row[x - 1], row[x]) < 5 * min(row[x - 1], row[x]) }
+}
+
 test "the bright line travels along the swell's heading" {
   expect brightness(one_swell(80), 90, 88, 45) > 1.8
   expect brightness(one_swell(80), 90, 80, 45) < 0.7

@@ -107,7 +107,10 @@ test "the tiles sway an eighth as far as the light is bent" {
   still = paint(Scene {}, lighting, 1)
   lighting.mesh.across.knots.fill(8 * field.units_per_centimeter)
   lighting.mesh.down.knots.fill(16 * field.units_per_centimeter)
-  expect paint(Scene {}, lighting, 1)[..400] == still[(2 * 160 + 1) * 4..][..400]
+  swayed = paint(Scene {}, lighting, 1)
+  for y in 0..10 {
+    expect swayed[y * 160 * 4..][..400] == still[((y + 2) * 160 + 1) * 4..][..400]
+  }
 }
 
 // Eight ripples in one place make the steepest water, which turns some faces away from a low sun.
