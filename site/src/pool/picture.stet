@@ -106,8 +106,6 @@ fn paint(scene: Scene, lighting: Lighting, zoom: Zoom) -> List<u8> {
   tiling = Tiling(scene, zoom)
   sun = sun_color(scene).filtered_by(water_tint(scene))
   shade = sky.filtered_by(water_tint(scene))
-  prove identical(sun, sun_color(scene).filtered_by(water_tint(scene)))
-  prove identical(shade, sky.filtered_by(water_tint(scene)))
   fringe = refraction.blue_fringe(scene) * F64(zoom)
   (right, below) = (fringe.x.round().to_int_clamped(), fringe.y.round().to_int_clamped())
 
@@ -127,24 +125,22 @@ fn paint(scene: Scene, lighting: Lighting, zoom: Zoom) -> List<u8> {
         x * steps_per_pixel + shifts.across[x] / sway_divisor,
         y * steps_per_pixel + shifts.down[x] / sway_divisor,
       )
-      prove (y * width + x) % width == x and (y * width + x) / width == y
-      prove if is_calm { red == sunlight and green == sunlight and blue == sunlight }
-      prove identical(suns(sunlight), 1.0)
-      prove if is_calm {
-        identical(direct, sun.filtered_by(Color { red: 1.0, green: 1.0, blue: 1.0 }))
-      }
 
-      prove if is_calm { shifts.across[x] == 0 and shifts.down[x] == 0 }
-      prove if is_calm {
-        identical(tile, tiling.color_at(x * steps_per_pixel, y * steps_per_pixel))
-      }
-
-      prove if is_calm {
-        identical(lit(tile, direct, shade), in_calm_light(scene, tile))
-      }
-
+      // Under calm water each color gets exactly one sun, and the tiles don't sway.
       prove if is_calm {
         identical(lit(tile, direct, shade), calm_color(scene, tiling, width, y * width + x))
+      } by {
+        if is_calm {
+          prove (y * width + x) % width == x and (y * width + x) / width == y
+          prove red == sunlight and green == sunlight and blue == sunlight
+          prove identical(suns(sunlight), 1.0)
+          prove identical(direct, sun.filtered_by(Color { red: 1.0, green: 1.0, blue: 1.0 }))
+          prove shifts.across[x] == 0 and shifts.down[x] == 0
+          prove identical(tile, tiling.color_at(x * steps_per_pixel, y * steps_per_pixel))
+          prove identical(sun, sun_color(scene).filtered_by(water_tint(scene)))
+          prove identical(shade, sky.filtered_by(water_tint(scene)))
+          prove identical(lit(tile, direct, shade), in_calm_light(scene, tile))
+        }
       }
 
       put(edit pixels, y * width + x, lit(tile, direct, shade))

@@ -69,10 +69,9 @@ pub proof fn water_repeats(scene: Scene, frame: u16, later: u16) {
     rhythm.phase(ripple.tempo, scene.seconds, later)
       == rhythm.phase(ripple.tempo, scene.seconds, frame)
   } by {
+    // This is where a whole count of cycles is needed.
     rhythm.phase_repeats(ripple.tempo, scene.seconds, frame, later)
   }
-
-  prove phases(scene, later) == phases(scene, frame)
 }
 
 fn add_waves(scene: Scene, wave_phases: [Int]) -> List<Vector> {
