@@ -37,8 +37,9 @@ test "a swell that heads down the picture focuses just as one that heads across 
   }
 }
 
-test "even the finest line has a soft edge" {
-  row = light(one_swell(160), 0, 2).floor.rows[90]
+// Unsoftened, the light at a ribbon's edge is eleven times that of the next pixel.
+test "the ribbons of light beyond the focus have soft edges" {
+  row = light(one_swell(300), 0, 4).floor.rows[180]
   for x in 1..row.size { expect max(row[x - 1], row[x]) < 5 * min(row[x - 1], row[x]) }
 }
 
