@@ -4,10 +4,11 @@ Place ripples over a tiled pool, and get a seamless loop of the nets of light th
 bottom. It's a web page written in Stet. Stet's pages are experimental, and this one has only been
 tried in Chromium.
 
-    stet run --watch    # serves it at http://127.0.0.1:8080
-    stet test           # needs Node 22.15 or later, and Chromium
+    stet run --watch      # serves it at http://127.0.0.1:8080
+    stet test             # needs Node 22.15 or later, and Chromium
+    stet test --scripts   # also tries the built site, which needs Python 3.10 or later
     stet prove
-    stet release        # writes the site to site/dist
+    stet release          # writes the site to site/dist
 
 ## Using it
 
@@ -33,34 +34,55 @@ tried in Chromium.
 ## The rules, and what's proved
 
 These are proved for all settings, in site/src/pool. A proof covers the calls that return, and that
-none panics is only tested.
+none panics is only tested. The proofs end at a frame's pixels, so getting those onto the canvas or
+into a file is only tested.
 
 - **Every wave gets a whole number of cycles per loop, and no allowed count is nearer the one asked
   for.** Its phase takes the same step from the last frame to the first as between any other two
-  (rhythm.stet). That the water and the picture follow that phase is only tested.
+  (rhythm.stet). That the water moves as its phases say is only tested.
+- **One loop later, the picture is the same to the last byte** (picture.stet). The list of frames to
+  record is a run-up, which is thrown away, and then each frame once, in order (rhythm.stet). That the
+  recorder follows that list is only tested.
 - **Ripples redistribute the light without adding any.** In every frame and at every size, the light
   on the floor adds up to exactly what calm water lets through, and no pixel's is negative
-  (`light` in caustics.stet).
+  (`light` in caustics.stet). So the meter's average is exactly 1. This rule stops at the floor. The
+  colors have the tiles, the water's tint, a glint and a film-like exposure, and keep no fixed sum.
 - **With all ripples off, the floor is lit evenly.** Every pixel gets exactly the same light (also
-  `light`).
-- The search's list has every depth, and the pick from a list of scores is a highest one
-  (focus.stet). The scoring, and the page's running of the search, are only tested.
+  `light`). It's painted evenly too: within a picture, a pixel's red, green and blue depend only on the
+  floor's own color there (`render` in picture.stet). The tiles' colors, and how bright that light
+  makes them, are only tested.
+- **A search's scores don't go stale.** If a pool counts as the same as the one that was searched, it
+  has the same score at every depth. The search's list has every depth once, and the pick from a list
+  of scores is a highest one (focus.stet). The scoring is only tested, and so is the page's part:
+  running the search, and hiding its answer for any other pool.
 
-The two rules about light stop at the floor. Turning that light into colors, with the tiles, the
-water's tint, a glint and a film-like exposure, is only tested, and the colors don't keep a fixed sum.
+## What's checked as it runs
+
+- A link or a remembered pool is refused if a setting is out of range.
+- A recording is refused unless the encoder gave back exactly one loop's count of frames.
 
 ## What's only tested
 
-- The waves against a plain model of their heights, the bending against Snell's law, and the
-  gathering against single rays and a lens's focal length.
-- The controls, dragging, Undo, links and storage, by page tests that read back the figures and the
-  canvas.
-- A still's size and moment, and a video's structure and its count of frames. That count is also
-  checked on every recording.
+By `stet test`:
 
-No test plays a video or runs real workers, and none covers the notices for a browser that can't draw
-or save. H.264 and VP9 videos were decoded by hand in Chromium. Video is lossy, so its first frame has
-slightly different noise from its last, and some players pause as they start over.
+- The waves against a plain model of their heights, the bending against Snell's law, and the
+  gathering against single rays and a lens's focal length. The tiles, tints and fringes by examples.
+- The controls, dragging, Undo, the search, links and storage, by page tests that read back the
+  figures and the canvas.
+- That each picture given to the encoder is the right frame (a `tested claim` in recorder.stet), a
+  video's levels against BT.709, its header, and that the 4K videos which need VP9 get under way.
+
+By the scripts in test/, on the built site with real workers:
+
+- A small video in each codec, in Chromium's own player, with every frame compared with the canvas.
+- A 5K still in each shape against the canvas, and an HD one to the last bit.
+- The notices for a browser that can't draw, search or save, and a frame that a worker finishes late.
+
+slow/every_video.py saves a two-second video in every shape and size, and compares five frames of each.
+It takes about ten minutes, so run it by hand, after `stet build`, when the recorder or a size changes.
+
+No test saves a longer video, or uses another player. Video is lossy, so its first frame has slightly
+different noise from its last, and some players pause as they start over.
 
 ## The code
 
