@@ -4,6 +4,8 @@ import ./pool/presets { Preset }
 
 with test_tabs
 
+fn link_to(scene: Scene) -> Text { "/#pool={codec.base64(json.encode(scene))}" }
+
 test "a link opens the same pool for a friend, and Undo brings back their own" {
   mine = open_small()
   mine.click("Hammam")
@@ -23,8 +25,17 @@ test "a link opens the same pool for a friend, and Undo brings back their own" {
 
 test "a link that's pasted into an open page is opened too" {
   tab = open_small()
-  tab.visit("/#pool={codec.base64(json.encode(Preset.night.scene()))}")
+  tab.visit(link_to(Preset.night.scene()))
   expect_picture(tab, Preset.night.scene())
+}
+
+test "someone who only looks at a link still has their own pool the next day" {
+  mine = open_small()
+  mine.type("Depth", "45")
+  mine.click("Ripple 2")
+  mine.close()
+  open_small(address: link_to(Preset.night.scene())).close()
+  expect_picture(open_small(), Scene { ..Preset.lagoon.scene(), depth: 45 })
 }
 
 test "a link that's cut short or out of range is refused" {
