@@ -1,8 +1,12 @@
+import codec
+import json
 import test_tabs { BrowserTab, TestColor, css, open_blank_tab, wait }
 import ./pool/picture
 import ./pool/scene { Scene }
 
 pub fn pool() -> Text { css(".pool canvas") }
+
+pub fn link_to(scene: Scene) -> Text { "/#pool={codec.base64(json.encode(scene))}" }
 
 // Opens the page paused at its first frame, as it is for someone who has asked for less motion.
 pub fn open_paused(address: Str = "/", browser: Str = "tab", width: Int = 1280) -> BrowserTab {

@@ -1,10 +1,8 @@
 import test_tabs { css }
-import ./helpers { expect_picture, open_small }
+import ./helpers { expect_picture, link_to, open_small }
 import ./pool/presets { Preset }
 
 with test_tabs
-
-fn link_to(scene: Scene) -> Text { "/#pool={codec.base64(json.encode(scene))}" }
 
 test "a link opens the same pool for a friend, and Undo brings back their own" {
   mine = open_small()

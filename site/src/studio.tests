@@ -1,5 +1,7 @@
-import test_tabs { css }
-import ./helpers { expect_picture, open_small }
+import json
+import test_tabs { BrowserTab, css }
+import ./helpers { expect_picture, link_to, open_small }
+import ./pool/presets { Preset }
 
 with test_tabs
 
@@ -26,6 +28,35 @@ test "a second tab that's only looked at doesn't replace the saved pool" {
   second.click("Ripple 2")
   second.reload()
   expect second.value("Depth") == "45"
+}
+
+type Look = link(Preset) | broken_link | undo | redo | reload | choose | scrub | save_dialog
+type Looks = List<Look> where it.size <= 8
+
+fn look(tab: BrowserTab, step: Look) {
+  match step {
+    :link(preset) => tab.visit(link_to(preset.scene()))
+    :broken_link => tab.visit("/#pool=eyJy")
+    :undo => tab.press("ctrl+z")
+    :redo => tab.press("ctrl+shift+z")
+    :reload => tab.reload()
+    :choose => tab.click("Ripple 2")
+    :scrub => tab.type("Frame", "9")
+    :save_dialog => for button in ["Save…", "Cancel"] { tab.click(button) }
+  }
+}
+
+test "no amount of looking replaces the remembered pool" (steps: Looks) {
+  set_time_limit(5m)
+  tab = open_small()
+  tab.type("Depth", "45")
+  tab.click("Ripple 2")
+  tab.reload()
+  for step in steps {
+    look(tab, step)
+    expect json.try_decode<Scene>(tab.stored(:local, "scene") else "")
+      == Scene { ..Preset.lagoon.scene(), depth: 45 }
+  }
 }
 
 test "a saved pool that can't be read gives way to the first preset" {
