@@ -19,7 +19,8 @@ tried in Chromium.
 - **Save…** makes an MP4 of one loop at up to 4K, or a PNG at up to 5K, in the shape of a monitor, a
   laptop or a phone. Video needs a browser with WebCodecs, on https or localhost.
 - F fills the screen, P plays or pauses, and Ctrl+Z undoes. The browser remembers the pool that you
-  changed last, and the link button copies an address that opens it for someone else.
+  changed last, and the link button copies an address that opens it for someone else. Opening a link
+  leaves your own pool remembered, until you change the link's.
 
 ## Where the brief was silent
 

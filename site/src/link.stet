@@ -33,7 +33,10 @@ task open_link {
   fragment = router.fragment()
   code = fragment.strip_prefix(prefix) else return
   if read_scene(code) is some(shared) {
-    studio.change(scene => scene = shared)
+    studio.look_at(shared)
+
+    // While the pool is unchanged, only its address can bring it back after a reload.
+    await until studio.scene != shared
   } else {
     toasts.show("That link is incomplete, so its pool couldn't be opened.", kind: :error)
   }

@@ -36,6 +36,26 @@ test "someone who only looks at a link still has their own pool the next day" {
   expect_picture(open_small(), Scene { ..Preset.lagoon.scene(), depth: 45 })
 }
 
+test "a link's pool outlasts a reload, and is remembered once it's changed" {
+  tab = open_small(address: link_to(Preset.night.scene()))
+  tab.reload()
+  expect_picture(tab, Preset.night.scene())
+  tab.type("Depth", "45")
+  tab.click("Ripple 2")
+  tab.reload()
+  expect_picture(tab, Scene { ..Preset.night.scene(), depth: 45 })
+}
+
+test "undoing a change to a link's pool puts one's own back in the browser's memory" {
+  tab = open_small()
+  tab.click("Hammam")
+  tab.visit(link_to(Preset.night.scene()))
+  tab.type("Depth", "45")
+  tab.click("Undo")
+  expect_picture(tab, Preset.night.scene())
+  expect_picture(open_small(), Preset.hammam.scene())
+}
+
 test "a link that's cut short or out of range is refused" {
   nine_ripples = `{"ripples":[` + List.filled(9, `{"x":1,"y":1}`).join(",") + "]}"
   code = each("eyJyaXBwbGVzIjpb", codec.base64(`{"depth":99999}`), codec.base64(nine_ripples))

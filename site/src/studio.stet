@@ -7,14 +7,17 @@ import ./pool/scene { Scene }
 
 live saved = storage.slot("scene", Preset.lagoon.scene())
 
+// A step of the history. Its two pools differ while a link's is only being looked at.
+data Version { scene: Scene, remembered: Scene }
+
 pub var scene = @saved.value
-var committed = @scene
-var history = History<Scene>.new()
+var committed = Version { scene: @scene, remembered: @scene }
+var history = History<Version>.new()
 
 // This goes up at the end of every gesture, so a drag can tell that something has interrupted it.
 pub var gesture = 0
 
-pub live can_undo = @history.can_undo() or @scene != @committed
+pub live can_undo = @history.can_undo() or @scene != @committed.scene
 pub live can_redo = @history.can_redo()
 
 pub fn adjust(make_change: fn(edit Scene)) {
@@ -23,10 +26,7 @@ pub fn adjust(make_change: fn(edit Scene)) {
   @scene = changed
 }
 
-pub fn commit() {
-  if @scene != @committed { @history.record(@committed) }
-  settle()
-}
+pub fn commit() { step_to(Version { scene: @scene, remembered: @scene }) }
 
 pub fn change(make_change: fn(edit Scene)) {
   commit()
@@ -34,26 +34,38 @@ pub fn change(make_change: fn(edit Scene)) {
   commit()
 }
 
-// Abandons the gesture that's under way.
-pub fn revert() {
-  @scene = @committed
-  settle()
+// Shows someone else's pool, which isn't remembered unless it's changed.
+pub fn look_at(shared: Scene) {
+  commit()
+  step_to(Version { ..@committed, scene: shared })
 }
+
+// Abandons the gesture that's under way.
+pub fn revert() { settle(copy @committed) }
 
 pub fn undo() {
   commit()
-  @history.undo(edit @scene)
-  settle()
+  var earlier = copy @committed
+  @history.undo(edit earlier)
+  settle(earlier)
 }
 
 pub fn redo() {
   commit()
-  @history.redo(edit @scene)
-  settle()
+  var later = copy @committed
+  @history.redo(edit later)
+  settle(later)
 }
 
-fn settle() {
+fn step_to(next: Version) {
+  if next.scene == @committed.scene { return revert() }
+  @history.record(@committed)
+  settle(next)
+}
+
+fn settle(version: Version) {
   @gesture += 1
-  if @scene != @committed { @saved.set(@scene) }
-  @committed = @scene
+  if version.remembered != @committed.remembered { @saved.set(version.remembered) }
+  @committed = version
+  @scene = version.scene
 }

@@ -30,12 +30,12 @@ test "a second tab that's only looked at doesn't replace the saved pool" {
   expect second.value("Depth") == "45"
 }
 
-type Look = link(Preset) | broken_link | undo | redo | reload | choose | scrub | save_dialog
-type Looks = List<Look> where it.size <= 8
+type Look = link | other_link | broken_link | undo | redo | reload | choose | scrub | save_dialog
 
 fn look(tab: BrowserTab, step: Look) {
   match step {
-    :link(preset) => tab.visit(link_to(preset.scene()))
+    :link => tab.visit(link_to(Preset.night.scene()))
+    :other_link => tab.visit(link_to(Preset.hammam.scene()))
     :broken_link => tab.visit("/#pool=eyJy")
     :undo => tab.press("ctrl+z")
     :redo => tab.press("ctrl+shift+z")
@@ -46,13 +46,15 @@ fn look(tab: BrowserTab, step: Look) {
   }
 }
 
-test "no amount of looking replaces the remembered pool" (steps: Looks) {
+test "no amount of looking replaces the remembered pool" {
   set_time_limit(5m)
   tab = open_small()
   tab.type("Depth", "45")
   tab.click("Ripple 2")
   tab.reload()
-  for step in steps {
+
+  // Each kind of step comes straight after each other kind.
+  for step in Look.all.flat_map(first => Look.all.flat_map(second => [first, second])) {
     look(tab, step)
     expect json.try_decode<Scene>(tab.stored(:local, "scene") else "")
       == Scene { ..Preset.lagoon.scene(), depth: 45 }

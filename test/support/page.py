@@ -21,10 +21,10 @@ CLICK = """label => {
   return button !== undefined
 }"""
 
-SEEK = """frame => {
-  const slider = document.querySelector("[aria-label=Frame]")
-  slider.value = frame
-  slider.dispatchEvent(new Event("input", { bubbles: true }))
+SLIDE = """(label, value) => {
+  const slider = document.querySelector(`[aria-label=${label}]`)
+  slider.value = value
+  for (const type of ["input", "change"]) slider.dispatchEvent(new Event(type, { bubbles: true }))
 }"""
 
 
@@ -32,12 +32,16 @@ class Page(Tab):
     def __init__(self, browser, shape="wide", setup=""):
         super().__init__(browser, setup)
         self.shape = SHAPES[shape]
-        scene = json.dumps({"ripples": RIPPLES, "seconds": 2, "shape": shape})
+        scene = json.dumps({"ripples": RIPPLES, "seconds": 2, "shape": shape, "depth": 20})
 
-        # The second visit remembers the link's pool, so it never draws any other.
-        for path in [f"/site/#pool={base64.b64encode(scene.encode()).decode()}", "/site/?again"]:
-            self.visit(path)
-            until("the link's pool", lambda: self.text(".clock") == "0.0 / 2 s")
+        # A change has the link's pool remembered, so the second visit never draws any other.
+        self.open_pool(f"/site/#pool={base64.b64encode(scene.encode()).decode()}")
+        self.run(SLIDE, "Depth", 120)
+        self.open_pool("/site/?again")
+
+    def open_pool(self, path):
+        self.visit(path)
+        until("the pool", lambda: self.text(".clock") == "0.0 / 2 s")
 
     def text(self, selector):
         return self.run("selector => document.querySelector(selector)?.textContent", selector)
@@ -47,7 +51,7 @@ class Page(Tab):
             until(f"the button {label}", lambda: self.run(CLICK, label))
 
     def seek(self, frame):
-        self.run(SEEK, frame)
+        self.run(SLIDE, "Frame", frame)
 
     def pixels_at(self, size):
         return [side * ZOOMS[size] for side in self.shape]
