@@ -16,6 +16,15 @@ test "the sharpest depth is where most of a swell's crests have come into focus"
   expect focal_length <= sharpest_depth(strength) <= focal_length * 18 / 10
 }
 
+test "a lone ring is sharpest where it's a line, and not where it has spread into a ribbon" {
+  set_time_limit(120s)
+  scene = Scene { ripples: [Ripple { x: 500, y: 500, strength: 100 }], seconds: 6 }
+  depth = sharpest(all_depths().map(each => try_depth(scene, each)))?.depth else 0
+
+  // Its strongest crest comes into focus at about 80 cm.
+  expect 80 <= depth <= 144
+}
+
 test "ripples that are too faint to focus are sharpest in the deepest pool" {
   set_time_limit(120s)
   expect sharpest_depth(1) == 300
