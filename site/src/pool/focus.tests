@@ -1,4 +1,5 @@
 import ./floor { Span }
+import ./rhythm { LoopSeconds, Tempo }
 import ./scene { Ripple, Strength }
 
 fn sharpest_depth(strength: Strength) -> Int {
@@ -23,6 +24,39 @@ test "a lone ring is sharpest where it's a line, and not where it has spread int
 
   // Its strongest crest comes into focus at about 80 cm.
   expect 80 <= depth <= 144
+}
+
+fn lone_ring(tempo: Tempo, seconds: LoopSeconds, depth: Depth) -> F64 {
+  ring = Ripple { x: 500, y: 500, strength: 100, reach: 60, tempo }
+  F64(try_depth(Scene { ripples: [ring], seconds }, depth).sharpness)
+}
+
+// A lone ripple goes through the same pictures at any rhythm, so they can't look any sharper.
+test "a lone ripple's score doesn't depend on its rhythm or the loop's length" {
+  set_time_limit(120s)
+  (seconds, depth) = (each(2, 30), each(100, 220))
+  expected = lone_ring(20, 12, depth)
+  for cycles in 1..=rhythm.most_cycles(seconds) {
+    expect (lone_ring(cycles * 60 / seconds, seconds, depth) / expected - 1.0).abs() < 0.05
+  }
+}
+
+// A line of light, and beside it a speck of this many suns.
+fn with_speck(brightness: Int) -> Floor {
+  var lit = Floor.dark(8, 8)
+  for _ in 0..64 {
+    lit.shine(Span { start: 0, end: 256 }, Span { start: 0, end: 2048 })
+  }
+
+  for _ in 0..brightness {
+    lit.shine(Span { start: 1024, end: 1280 }, Span { start: 0, end: 256 })
+  }
+
+  lit
+}
+
+test "light that's brighter than white adds nothing to a score" (more: u8) {
+  expect sharpness(with_speck(20 + Int(more))) == sharpness(with_speck(20))
 }
 
 test "ripples that are too faint to focus are sharpest in the deepest pool" {
