@@ -30,7 +30,8 @@ tried in Chromium.
   of the light stays in the picture. The picture also follows a slanting sun's light sideways, so
   that rings stay under their markers.
 - *Sharpness* is how much the light changes from one pixel to the next, for how much it varies in
-  all. It's judged at three moments of the loop, for every depth on the slider.
+  all. Light that's brighter than white counts as white. It's judged for every depth on the slider,
+  at seven or more moments of the loop, which catch each wave all round its cycle.
 
 ## The rules, and what's proved
 

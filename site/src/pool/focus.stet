@@ -4,10 +4,12 @@ import ./floor { Floor, sunlight, suns, wrap }
 import ./rhythm
 import ./scene { Depth, Scene }
 
-// The lines are judged at these thousandths of the loop. Even spacing would catch a wave of three
-// cycles in the same pose each time.
-const moments = [0, 382, 764]
+const fewest_moments = 7
 const judging_zoom = 3
+
+// This much light already looks white. A speck can have hundreds of suns, and would outweigh all
+// of the lines.
+const white = 16 * sunlight
 
 // Without this, ripples that are too faint to see could count as sharp.
 const least_contrast = 0.1
@@ -28,14 +30,25 @@ pub fn try_depth(scene: Scene, depth: Depth) -> Trial {
   Trial { depth, sharpness: score(Scene { ..scene, depth, glaze: :aqua, tile_size: :small }) }
 }
 
+// How many evenly spaced moments of the loop to judge. If that shared a factor with a wave's count
+// of cycles, they would catch it in the same few poses.
+fn moment_count(scene: Scene) -> Int {
+  rippling = scene.ripples.filter(ripple => ripple.is_on)
+  cycles = rippling.map(ripple => rhythm.cycles_per_loop(ripple.tempo, scene.seconds))
+  var count = fewest_moments
+  while cycles.any(each => each.gcd(count) > 1) { count += 1 }
+  count
+}
+
 fn score(scene: Scene) -> Int {
+  moments = moment_count(scene)
   var total = 0.0
-  for moment in moments {
-    frame = u16(rhythm.frame_count(scene.seconds) * moment / 1000)
+  for moment in 0..moments {
+    frame = u16(rhythm.frame_count(scene.seconds) * moment / moments)
     total += sharpness(caustics.light(scene, frame, judging_zoom).floor)
   }
 
-  (total * 1_000_000.0).to_int_clamped()
+  (total / F64(moments) * 1_000_000.0).to_int_clamped()
 }
 
 // How much the light changes from one pixel to the next, for how much it varies in all. Thin lines
@@ -45,15 +58,18 @@ fn sharpness(floor: Floor) -> F64 {
   for y, row in floor.rows {
     below = floor.rows[wrap(y + 1, floor.rows.size)]
     for x, light in row {
-      edges += square(light - row[wrap(x + 1, row.size)]) + square(light - below[x])
-      contrast += square(light - sunlight) + least_contrast
+      edges += squared_step(light, row[wrap(x + 1, row.size)]) + squared_step(light, below[x])
+      contrast += squared_step(light, sunlight) + least_contrast
     }
   }
 
   edges / contrast
 }
 
-fn square(light: Int) -> F64 { suns(light) * suns(light) }
+fn squared_step(light: Int, other: Int) -> F64 {
+  step = suns(min(light, white) - min(other, white))
+  step * step
+}
 
 // A tie goes to the earlier trial.
 pub fn sharpest(trials: [Trial]) -> Trial? {

@@ -79,15 +79,15 @@ test "the grain of the wildest water isn't mistaken for sharp lines" {
 }
 
 test "a search still holds after a change of depth or tiles, and after no other" {
-  ripple = Ripple { x: 100, y: 200 }
-  scene = Scene { ripples: [ripple] }
+  (ripple, other) = (Ripple { x: 100, y: 200 }, Ripple { x: 600, y: 500, tempo: 33 })
+  scene = Scene { ripples: [ripple, other] }
   expect are_alike(scene, Scene { ..scene, depth: 35, glaze: :rose, tile_size: :large })
   for changed in [
     Scene { ..scene, shape: :phone },
     Scene { ..scene, seconds: 7 },
     Scene { ..scene, sun_height: 40 },
     Scene { ..scene, sun_direction: 10 },
-    Scene { ..scene, ripples: [Ripple { ..ripple, tempo: 50 }] },
+    Scene { ..scene, ripples: [Ripple { ..ripple, tempo: 50 }, other] },
   ] {
     expect not are_alike(scene, changed)
     expect try_depth(scene, 100) != try_depth(changed, 100)
