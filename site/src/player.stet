@@ -1,5 +1,6 @@
 // Plays the loop, and keeps the canvas up to date with the scene.
 import browser
+import tasks
 import ./pace { Pace }
 import ./painter { Shot }
 import ./pool/field { Zoom }
@@ -95,9 +96,14 @@ fn zoom_to_cover(pixels: Vector, shape: Shape) -> Zoom {
 action draw(canvas: HTMLCanvasElement, shot: Shot, number: Int) {
   overlap if running
 
+  // A browser that's short of memory may throw, which is a panic here.
+  await tasks.isolated(() => await try_to_draw(canvas, shot, number)) catch _ { @has_failed = true }
+  @finished += 1
+}
+
+fn try_to_draw(canvas: HTMLCanvasElement, shot: Shot, number: Int) {
   start = Clock.monotonic()
   painted = await painter.paint(shot)
-  @finished += 1
   if painted is none { @has_failed = true }
   painting = painted else return
   @pace.record(shot.zoom, F64((Clock.monotonic() - start).ms()))
