@@ -25,6 +25,11 @@ test "the lido's lane runs along the middle, whichever way up the picture is" {
   expect tiling.color_at(beside.0 * steps_per_pixel, beside.1 * steps_per_pixel).green > 0.7
 }
 
+test "the lido has its lane on a laptop's screen too" {
+  tiling = Tiling(Scene { shape: :laptop, glaze: :lido, tile_size: :large }, 1)
+  expect tiling.color_at(5 * steps_per_pixel, 45 * steps_per_pixel).green < 0.2
+}
+
 // The proof that a calm floor looks even takes the tiles' colors as it finds them.
 test "every tile is a shade of its glaze, with plain grout above it and to its left" {
   scene = Scene { shape: Shape.all[each(0..4)], tile_size: TileSize.all[each(0..3)], glaze: :jade }
