@@ -30,6 +30,23 @@ test "the lido has its lane on a laptop's screen too" {
   expect tiling.color_at(5 * steps_per_pixel, 45 * steps_per_pixel).green < 0.2
 }
 
+test "every shape and size of tile has one lane, in the middle and 10 to 20 cm wide" {
+  (shape, tile_size) =
+    (Shape.all[each(0..Shape.all.size)], TileSize.all[each(0..TileSize.all.size)])
+  tiling = Tiling(Scene { shape, tile_size, glaze: :lido }, 20)
+  (side, breadth) = (tile_size.millimeters, 10 * min(shape.width, shape.height))
+
+  // This goes across the pool by the middles of the tiles, at two pixels to a millimeter.
+  is_dark = List.filled_by(breadth / side, tile => {
+    (along, across) = (side * steps_per_pixel, (2 * tile + 1) * side * steps_per_pixel)
+    (x, y) = if shape.width > shape.height { (along, across) } else { (across, along) }
+    tiling.color_at(x, y).green < 0.2
+  })
+
+  expect is_dark[is_dark.size / 2] and is_dark == is_dark.reversed()
+  expect 100 <= is_dark.count(it => it) * side <= 200
+}
+
 // The proof that a calm floor looks even takes the tiles' colors as it finds them.
 test "every tile is a shade of its glaze, with plain grout above it and to its left" {
   scene = Scene { shape: Shape.all[each(0..4)], tile_size: TileSize.all[each(0..3)], glaze: :jade }
