@@ -64,8 +64,9 @@ fn glaze_tiles(scene: Scene, columns: Int, rows: Int) -> List<Color> {
   })
 }
 
+// A tile that's half in the lane counts, or ten rows of large tiles would have no lane.
 fn is_central(tile: Int, count: Int, scene: Scene) -> Bool {
-  F64((2 * tile + 1 - count).abs() * scene.tile_size.millimeters) / 10.0 < lane_centimeters
+  F64((2 * tile + 1 - count).abs() * scene.tile_size.millimeters) / 10.0 <= lane_centimeters
 }
 
 // The floor's color at a point, which is given in `steps_per_pixel`.
