@@ -98,3 +98,14 @@ test "the arrow keys move the marker that has the focus" {
   tab.press("down")
   expect spot(tab, 2) == (77, 24) and spot(tab, 1) == (19, 28)
 }
+
+test "the keys move and remove the ripple that a click has just added" {
+  tab = open_paused()
+  point(tab, 90.0, 60.0)
+  tab.pointer_down()
+  tab.pointer_up()
+  tab.press("left")
+  expect spot(tab, 5) == (89, 60)
+  tab.press("delete")
+  expect tab.count(css(".marker")) == 4
+}
