@@ -109,3 +109,28 @@ test "the keys move and remove the ripple that a click has just added" {
   tab.press("delete")
   expect tab.count(css(".marker")) == 4
 }
+
+type Pick = click_water | tap_water | click_marker | drag_marker
+
+// On a phone the pool stays in sight while the page scrolls, and moving the focus could undo that.
+test "however a ripple is picked on the water, the keys go to it and the page stays put" {
+  tab = open_paused(width: each(352, 1280))
+  tab.scroll_by(pool(), 0.0, 200.0)
+  tab.click("Move ripple 1")
+  settings = tab.bounding_box(css("aside"))
+  match Pick.all[each(0..Pick.all.size)] {
+    :click_water => tab.click(pool())
+    :tap_water => tab.tap(pool())
+    :click_marker => tab.click("Move ripple 3")
+    :drag_marker => {
+      start_drag(tab, 2)
+      tab.pointer_up()
+    }
+  }
+
+  picked = tab.texts(css(".marker.chosen"))[0].to_int() else panic("a marker shows its number")
+  (x, y) = spot(tab, picked)
+  tab.press("down")
+  expect picked != 1 and spot(tab, picked) == (x, y + 1) and spot(tab, 1) == (19, 28)
+  expect tab.bounding_box(css("aside")).y == settings.y
+}
