@@ -1,5 +1,5 @@
 import test_tabs { BrowserTab, css }
-import ./helpers { glimpse, open_paused, pool }
+import ./helpers { glimpse, open_paused, open_small, pool }
 
 with test_tabs
 
@@ -112,12 +112,9 @@ test "the keys move and remove the ripple that a click has just added" {
 
 type Pick = click_water | tap_water | click_marker | drag_marker
 
-// On a phone the pool stays in sight while the page scrolls, and moving the focus could undo that.
-test "however a ripple is picked on the water, the keys go to it and the page stays put" {
-  tab = open_paused(width: each(352, 1280))
-  tab.scroll_by(pool(), 0.0, 200.0)
+test "however a ripple is picked on the water, the keys go to it" {
+  tab = open_paused()
   tab.click("Move ripple 1")
-  settings = tab.bounding_box(css("aside"))
   match Pick.all[each(0..Pick.all.size)] {
     :click_water => tab.click(pool())
     :tap_water => tab.tap(pool())
@@ -132,5 +129,17 @@ test "however a ripple is picked on the water, the keys go to it and the page st
   (x, y) = spot(tab, picked)
   tab.press("down")
   expect picked != 1 and spot(tab, picked) == (x, y + 1) and spot(tab, 1) == (19, 28)
-  expect tab.bounding_box(css("aside")).y == settings.y
+}
+
+test "adding a ripple on a phone leaves the page scrolled to its settings" {
+  tab = open_small()
+
+  // The pool moves up a little as the page scrolls, and this spot stays on it.
+  point(tab, 90.0, 10.0)
+  tab.focus("Rippling")
+  expect tab.bounding_box(css("header")).y < -100.0
+  settings = tab.bounding_box(css("aside"))
+  tab.pointer_down()
+  tab.pointer_up()
+  expect tab.is_focused("Move ripple 5") and tab.bounding_box(css("aside")).y == settings.y
 }

@@ -18,7 +18,7 @@ pub view Stage() {
       on.pointercancel={sources.cancel_drag(event)}
     >
       // From the keyboard, the sidebar's button adds a ripple.
-      <div class="water" role="presentation" on.click={sources.add_at(event)}>
+      <div class="water" role="presentation" on.click={add_at(event)}>
         <canvas
           role="img"
           aria-label="Light on the pool floor"
@@ -39,6 +39,19 @@ pub view Stage() {
       }
     </div>
   </div>
+}
+
+fn add_at(event: PointerEvent) {
+  sources.add_at(event)
+  focus_chosen()
+}
+
+// This sends the keys to the chosen ripple. On a phone, a plain focus would scroll to the top.
+action focus_chosen() {
+  restart if running
+
+  await next_draw()
+  if document.query_selector(".marker.chosen") is some(marker) { marker.focus(prevent_scroll: true) }
 }
 
 view Overlay() {
