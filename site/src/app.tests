@@ -47,3 +47,10 @@ test "nothing that someone does at random breaks the page" {
   tab.set_frame_rate(2)
   tab.run_random_steps(60)
 }
+
+test "holding F fills the screen, and doesn't flicker back" {
+  tab = open_small()
+  tab.key_down("f")
+  tab.key_repeat("f")
+  expect tab.is_visible("Back to the controls")
+}
