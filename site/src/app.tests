@@ -48,9 +48,12 @@ test "nothing that someone does at random breaks the page" {
   tab.run_random_steps(60)
 }
 
-test "holding F fills the screen, and doesn't flicker back" {
+test "a key that switches something does so once, however long it's held" {
+  (key, sign) = each(("f", "Back to the controls"), ("p", "Pause"))
   tab = open_small()
-  tab.key_down("f")
-  tab.key_repeat("f")
-  expect tab.is_visible("Back to the controls")
+  tab.key_down(key)
+  for _ in 0..3 {
+    tab.key_repeat(key)
+    expect tab.is_visible(sign)
+  }
 }
