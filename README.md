@@ -79,6 +79,7 @@ By the scripts in test/, on the built site with real workers:
 - A small video in each codec, in Chromium's own player, with every frame compared with the canvas.
 - A 5K still in each shape against the canvas, and an HD one to the last bit.
 - The notices for a browser that can't draw, search or save, and a frame that's late or lost.
+- Filling the screen and leaving it faster than the browser can follow.
 
 slow/every_video.py saves a two-second video in every shape and size, and compares five frames of each.
 It takes about ten minutes, so run it by hand, after `stet build`, when the recorder or a size changes.

@@ -10,7 +10,10 @@ pub action set(is_wanted: Bool) {
   @is_on = is_wanted
   if is_wanted and document.supports("exitFullscreen") {
     await document.document_element.request_fullscreen() catch _ {}
-  } else if document.fullscreen_element is not none {
+  }
+
+  // Someone may have changed their mind while the browser was on its way.
+  if not @is_on and document.fullscreen_element is not none {
     await document.exit_fullscreen() catch _ {}
   }
 }

@@ -34,6 +34,7 @@ pub fn press(event: KeyEvent) {
   match deed {
     :undo => studio.undo()
     :redo => studio.redo()
+    :play | :fill_screen if event.repeat => {}
     :play => player.toggle()
     :fill_screen => full_screen.set(not full_screen.is_on)
     :leave_full_screen => full_screen.set(false)
