@@ -4,6 +4,7 @@ from support.browser import open_browser, until
 from support.page import Page
 
 CANT_DRAW = "The pool couldn't be drawn. Try reloading the page."
+NO_VIDEO = "This browser can't make videos here, but it can save a still."
 NO_PEN = "HTMLCanvasElement.prototype.getContext = OffscreenCanvas.prototype.getContext = () => null"
 
 NO_MEMORY = """
@@ -53,5 +54,8 @@ with open_browser() as browser:
 
     expect_refusal(Page(browser, setup="delete window.OffscreenCanvas"), "still")
     expect_refusal(Page(browser, setup=NO_MEMORY), "still")
-    expect_refusal(Page(browser, setup="delete window.VideoEncoder"), "video")
     expect_refusal(Page(browser, setup=DROP_A_FRAME), "video")
+
+    page = Page(browser, setup="delete window.VideoEncoder")
+    page.click("Save…", "4K", "Download")
+    expect_text(page, "dialog [role=alert]", NO_VIDEO)
