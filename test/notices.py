@@ -3,6 +3,7 @@
 from support.browser import open_browser, until
 from support.page import Page
 
+KINDS = {"still": ("Still", ["HD", "4K", "5K"]), "video": ("Looping video", ["Small", "HD", "4K"])}
 CANT_DRAW = "The pool couldn't be drawn. Try reloading the page."
 NO_VIDEO = "This browser can't make videos here, but it can save a still."
 NO_PEN = "HTMLCanvasElement.prototype.getContext = OffscreenCanvas.prototype.getContext = () => null"
@@ -29,9 +30,12 @@ def expect_text(page, selector, expected, seconds=60):
     assert found.startswith(expected), found
 
 
-def expect_refusal(page, kind):
-    page.click("Save…", *{"still": ["Still", "HD"], "video": ["Small"]}[kind], "Download")
-    notice = f"This browser couldn't make that {kind}. Try a smaller size."
+def expect_refusal(page, kind, size=None, notice=None):
+    """The size is the smallest, unless it's given. Only a larger one can be made smaller."""
+    button, sizes = KINDS[kind]
+    page.click("Save…", button, size or sizes[0], "Download")
+    advice = "Try a smaller size." if size in sizes[1:] else "Try reloading, or another browser."
+    notice = notice or f"This browser couldn't make that {kind}. {advice}"
     expect_text(page, "dialog [role=alert]", notice, seconds=240 if kind == "video" else 60)
     assert page.text("[aria-busy=true]") is None
     assert not list(page.browser.downloads.glob("*"))
@@ -44,8 +48,9 @@ for missing in ["/worker", ".wasm"]:
         expect_text(page, ".pool [role=alert]", CANT_DRAW)
         page.click("Find the sharpest depth")
         expect_text(page, ".toast", "The search couldn't run.")
-        expect_refusal(page, "still")
-        expect_refusal(page, "video")
+        for kind, (_, sizes) in KINDS.items():
+            for size in sizes:
+                expect_refusal(page, kind, size)
 
 with open_browser() as browser:
     page = Page(browser, setup=NO_PEN)
@@ -57,5 +62,6 @@ with open_browser() as browser:
     expect_refusal(Page(browser, setup=DROP_A_FRAME), "video")
 
     page = Page(browser, setup="delete window.VideoEncoder")
-    page.click("Save…", "4K", "Download")
-    expect_text(page, "dialog [role=alert]", NO_VIDEO)
+    for size in KINDS["video"][1]:
+        expect_refusal(page, "video", size, NO_VIDEO)
+    page.save("png", "HD")
