@@ -29,10 +29,13 @@ pub data RecordingFailed {}
 pub var progress = 0.0
 var chunks = List<EncodedVideoChunk>()
 
+// A browser only has WebCodecs on https or localhost, if at all.
+pub fn is_available() -> Bool { window.supports("VideoEncoder") }
+
 pub fn record(scene: Scene, zoom: Zoom) -> Blob {
   @progress = 0.0
   on_exit(() => @chunks = [])
-  if not window.supports("VideoEncoder") { fail RecordingFailed {} }
+  if not is_available() { fail RecordingFailed {} }
   for codec in Codec.all {
     return await record_with(codec, scene, zoom) catch _ { continue }
   }

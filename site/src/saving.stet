@@ -52,11 +52,18 @@ task work {
 
   // A browser that's short of memory or lacks a feature may throw, which is a panic here.
   is_saved = await tasks.isolated(() => await try_to_save(job)) catch _ { false }
-  if not is_saved {
-    @problem = "This browser couldn't make that {job.format.name}. Try a smaller size."
+  if not is_saved { @problem = explain_failure(job) }
+  @job = none
+}
+
+fn explain_failure(failed: Job) -> Text {
+  if failed.format == :video and not recorder.is_available() {
+    return "This browser can't make videos here, but it can save a still."
   }
 
-  @job = none
+  has_smaller = failed.format.resolutions().any(size => size.zoom < failed.shot.zoom)
+  advice = if has_smaller { "Try a smaller size." } else { "Try reloading, or another browser." }
+  "This browser couldn't make that {failed.format.name}. {advice}"
 }
 
 fn try_to_save(wanted: Job) -> Bool {
