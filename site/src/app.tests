@@ -1,5 +1,6 @@
 import test_tabs { BoundingBox, css }
-import ./helpers { open_paused, open_small, pool }
+import ./helpers { link_to, open_paused, open_small, pool }
+import ./pool/scene { Ripple, Scene }
 
 with test_tabs
 
@@ -56,4 +57,10 @@ test "a key that switches something does so once, however long it's held" {
     tab.key_repeat(key)
     expect tab.is_visible(sign)
   }
+}
+
+test "a swell at the right edge doesn't make a phone's page scroll sideways" {
+  swell = Ripple { x: 1000, y: 500, kind: :swell, heading: 45 }
+  tab = open_small(address: link_to(Scene { ripples: [swell] }))
+  expect not tab.overflows_horizontally(css("html"))
 }
