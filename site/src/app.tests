@@ -1,6 +1,6 @@
 import test_tabs { BoundingBox, css }
 import ./helpers { link_to, open_paused, open_small, pool }
-import ./pool/scene { Ripple, Scene }
+import ./pool/scene { Ripple, Scene, Shape }
 
 with test_tabs
 
@@ -59,8 +59,17 @@ test "a key that switches something does so once, however long it's held" {
   }
 }
 
-test "a swell at the right edge doesn't make a phone's page scroll sideways" {
-  swell = Ripple { x: 1000, y: 500, kind: :swell, heading: 45 }
-  tab = open_small(address: link_to(Scene { ripples: [swell] }))
-  expect not tab.overflows_horizontally(css("html"))
+test "markers at the pool's corners never make the page scroll sideways" {
+  ripples = List.filled_by(8, at => Ripple {
+    x: at % 2 * 1000,
+    y: at / 4 * 1000,
+    kind: :swell,
+    heading: at * 45,
+  })
+
+  tab = open_paused(width: each(352, 890, 900))
+  for shape in Shape.all {
+    tab.visit(link_to(Scene { ripples, shape }))
+    expect tab.count(css(".heading")) == 8 and not tab.overflows_horizontally(css("html"))
+  }
 }
