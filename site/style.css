@@ -109,6 +109,9 @@ strong {
     height: auto;
     padding-inline: 1rem;
     background: var(--background);
+
+    /* A marker at the pool's edge mustn't widen the page. */
+    overflow-x: clip;
   }
 
   .app > header {
