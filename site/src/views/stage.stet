@@ -51,7 +51,9 @@ action focus_chosen() {
   restart if running
 
   await next_draw()
-  if document.query_selector(".marker.chosen") is some(marker) { marker.focus(prevent_scroll: true) }
+  if document.query_selector(".marker.chosen") is some(marker) {
+    marker.focus(prevent_scroll: true)
+  }
 }
 
 view Overlay() {
