@@ -10,6 +10,16 @@ tried in Chromium.
     stet prove
     stet release          # writes the site to site/dist
 
+## Questions for the owner
+
+- **Should videos be larger, so that busy water loops cleanly?** In a Small video of Lagoon at 300 cm
+  under a 30° sun, the grout smears away and snaps back at the seam. Four times the bits cure that,
+  and make the file four times the size. The largest is already 250 MB.
+- **Should the browser keep more than one pool?** Choosing a preset, changing a link's pool or making
+  a change in a second tab replaces the remembered one. Undo only lasts until the tab is reloaded.
+- **Should a wave stop at the picture's edge?** It comes back at the opposite one, so a lone ring
+  that reaches further than the edge crosses itself and isn't round.
+
 ## Using it
 
 - Start from one of six pools. Click the water to add a ripple, up to eight. Drag its number to move
@@ -84,8 +94,8 @@ By the scripts in test/, on the built site with real workers:
 slow/every_video.py saves a two-second video in every shape and size, and compares five frames of each.
 It takes about ten minutes, so run it by hand, after `stet build`, when the recorder or a size changes.
 
-No test saves a longer video, or uses another player. Video is lossy, so its first frame has slightly
-different noise from its last, and some players pause as they start over.
+No test saves a longer video, or uses another player. Video is lossy, so its first frame has different
+noise from its last, which shows in very busy water. Some players also pause as they start over.
 
 ## The code
 
