@@ -1,4 +1,4 @@
-import test_tabs { BrowserTab, css }
+import test_tabs { BrowserTab, becomes_true, css }
 import ./helpers { glimpse, open_paused, open_small, pool }
 
 with test_tabs
@@ -142,4 +142,31 @@ test "adding a ripple on a phone leaves the page scrolled to its settings" {
   tab.pointer_down()
   tab.pointer_up()
   expect tab.is_focused("Move ripple 5") and tab.bounding_box(css("aside")).y == settings.y
+}
+
+fn finish_search(tab: BrowserTab) {
+  expect becomes_true(5s, () => tab.is_visible("Find the sharpest depth"))
+}
+
+test "a ripple that's held while a search ends still follows the pointer" {
+  set_time_limit(120s)
+  tab = open_paused()
+  before = tab.bounding_box("Move ripple 1")
+  tab.click("Find the sharpest depth")
+  tab.point_at("Move ripple 1", 15.0, 15.0)
+  tab.pointer_down()
+  expect tab.value("Depth") == "140"
+  finish_search(tab)
+  expect tab.value("Depth") == "115"
+  tab.point_at("Move ripple 1", 115.0, 15.0)
+  tab.pointer_up()
+
+  // A ripple's places are a thousandth of the picture apart.
+  moved = tab.bounding_box("Move ripple 1").x - before.x
+  expect (moved - 100.0).abs() <= tab.bounding_box(pool()).width / 2000.0
+  expect tab.value("Depth") == "115"
+  tab.click("Undo")
+  expect tab.bounding_box("Move ripple 1") == before and tab.value("Depth") == "115"
+  tab.click("Undo")
+  expect tab.value("Depth") == "140" and tab.is_disabled("Undo")
 }
