@@ -144,15 +144,15 @@ test "adding a ripple on a phone leaves the page scrolled to its settings" {
   expect tab.is_focused("Move ripple 5") and tab.bounding_box(css("aside")).y == settings.y
 }
 
-fn finish_search(tab: BrowserTab) {
-  expect becomes_true(5s, () => tab.is_visible("Find the sharpest depth"))
-}
+const search = "Find the sharpest depth"
+
+fn finish_search(tab: BrowserTab) { expect becomes_true(5s, () => tab.is_visible(search)) }
 
 test "a ripple that's held while a search ends still follows the pointer" {
   set_time_limit(120s)
   tab = open_paused()
   before = tab.bounding_box("Move ripple 1")
-  tab.click("Find the sharpest depth")
+  tab.click(search)
   tab.point_at("Move ripple 1", 15.0, 15.0)
   tab.pointer_down()
   expect tab.value("Depth") == "140"
@@ -169,4 +169,68 @@ test "a ripple that's held while a search ends still follows the pointer" {
   expect tab.bounding_box("Move ripple 1") == before and tab.value("Depth") == "115"
   tab.click("Undo")
   expect tab.value("Depth") == "140" and tab.is_disabled("Undo")
+}
+
+type Hand = mouse | finger
+
+fn hold_marker(tab: BrowserTab, hand: Hand) {
+  match hand {
+    :mouse => {
+      tab.hover("Move ripple 1")
+      tab.pointer_down()
+    }
+    :finger => tab.finger_down("Move ripple 1", 15.0, 15.0)
+  }
+}
+
+fn pull_to(tab: BrowserTab, hand: Hand, x: F64, y: F64) {
+  water = tab.bounding_box(pool())
+  match hand {
+    :mouse => point(tab, x, y)
+    :finger => tab.finger_move(pool(), water.width * x / 100.0, water.height * y / 100.0)
+  }
+}
+
+fn let_go(tab: BrowserTab, hand: Hand) {
+  match hand {
+    :mouse => tab.pointer_up()
+    :finger => tab.finger_up()
+  }
+}
+
+test "a search's answer neither ends a drag nor revives one, and outlasts it" {
+  set_time_limit(5m)
+  tab = open_paused()
+  tab.click(search)
+  finish_search(tab)
+
+  // From here on the answer is known, so a search ends as soon as it's begun.
+  for hand in Hand.all {
+    for depth in ["115", "200"] {
+      for (escapes_before, escapes_after) in [(false, false), (true, false), (false, true)] {
+        tab.type("Depth", depth)
+        hold_marker(tab, hand)
+        if escapes_before { tab.press_in("Move ripple 1", "escape") }
+        tab.press_in(search, "enter")
+        pull_to(tab, hand, 40.0, 50.0)
+        expect spot(tab, 1) == if escapes_before { (19, 28) } else { (40, 50) }
+        if escapes_after { tab.press_in("Move ripple 1", "escape") }
+        let_go(tab, hand)
+        expect tab.value("Depth") == "115"
+        if not escapes_before and not escapes_after { tab.click("Undo") }
+        expect spot(tab, 1) == (19, 28) and tab.value("Depth") == "115"
+      }
+    }
+  }
+}
+
+test "dragging a ripple before a search ends stops the search" {
+  tab = open_paused()
+  tab.click(search)
+  start_drag(tab, 1)
+  finish_search(tab)
+  expect tab.is_visible("The pool changed, so the search stopped.")
+  point(tab, 60.0, 50.0)
+  tab.pointer_up()
+  expect spot(tab, 1) == (60, 50) and tab.value("Depth") == "140"
 }
