@@ -24,7 +24,8 @@ tried in Chromium.
 
 - Start from one of six pools. Click the water to add a ripple, up to eight. Drag its number to move
   it, or use the arrow keys, and Delete removes it.
-- Set the sun and the depth, or press **Find the sharpest depth**.
+- Set the sun and the depth, or press **Find the sharpest depth**. Moving a ripple stops the search.
+  One that's only being held when the search ends can still be dragged, as the next step to undo.
 - **Loop** has the loop's length, and shows how each rhythm was nudged to fit it.
 - **Save…** makes an MP4 of one loop at up to 4K, or a PNG at up to 5K, in the shape of a monitor, a
   laptop or a phone. Video needs a browser with WebCodecs, on https or localhost.

@@ -1,6 +1,6 @@
 // Adding, choosing, moving and removing the sources of ripples.
 import widgets/toasts
-import ./pool/scene { Place, Ripple, most_ripples }
+import ./pool/scene { Place, Ripple, Scene, most_ripples }
 import ./pool/vector { Vector }
 import ./studio
 
@@ -85,6 +85,14 @@ pub fn grab(index: Int, event: PointerEvent) {
 fn grip_of(event: PointerEvent) -> Grip? {
   held = try @grip
   if held.pointer == event.id and held.gesture == studio.gesture { held } else { none }
+}
+
+// Makes a change that leaves the ripples alone, as a step of its own. Whoever is holding one can
+// go on to drag it.
+pub fn change_under_grip(make_change: fn(edit Scene)) {
+  was_held = @grip?.gesture == studio.gesture
+  studio.change(make_change)
+  if was_held and edit @grip is some(held) { held.gesture = studio.gesture }
 }
 
 // The event's size has to be the picture's.
