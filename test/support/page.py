@@ -16,7 +16,8 @@ RIPPLES = [
 ]
 
 CLICK = """label => {
-  const button = [...document.querySelectorAll("button")].find(it => it.textContent === label)
+  const buttons = [...document.querySelectorAll("button")]
+  const button = buttons.find(it => it.textContent === label || it.ariaLabel === label)
   button?.click()
   return button !== undefined
 }"""
