@@ -143,3 +143,6 @@ class Tab:
         )
         assert "exceptionDetails" not in reply, reply["result"]
         return reply["result"].get("value")
+
+    def text(self, selector):
+        return self.run("selector => document.querySelector(selector)?.textContent", selector)

@@ -44,9 +44,6 @@ class Page(Tab):
         self.visit(path)
         until("the pool", lambda: self.text(".clock") == "0.0 / 2 s")
 
-    def text(self, selector):
-        return self.run("selector => document.querySelector(selector)?.textContent", selector)
-
     def click(self, *labels):
         for label in labels:
             until(f"the button {label}", lambda: self.run(CLICK, label))
