@@ -32,6 +32,8 @@ tried in Chromium.
 - F fills the screen, P plays or pauses, and Ctrl+Z undoes. The browser remembers the pool that you
   changed last, and the link button copies an address that opens it for someone else. Opening a link
   leaves your own pool remembered, until you change the link's.
+- If the clipboard is refused or missing, as it is on plain http, the link is shown and selected, to
+  copy by hand. It stays until it's dismissed.
 
 ## Where the brief was silent
 
@@ -90,6 +92,7 @@ By the scripts in test/, on the built site with real workers:
 - A small video in each codec, in Chromium's own player, with every frame compared with the canvas.
 - A 5K still in each shape against the canvas, and an HD one to the last bit.
 - The notices for a browser that can't draw, search or save, and a frame that's late or lost.
+- That the link is the same, and opens its pool, whether the clipboard works, refuses or is missing.
 - Filling the screen and leaving it faster than the browser can follow.
 
 slow/every_video.py saves a two-second video in every shape and size, and compares five frames of each.

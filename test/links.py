@@ -13,6 +13,7 @@ BROKEN = {
     "throwing": f"navigator.clipboard.writeText = () => {REFUSAL}",
     "empty": "delete Clipboard.prototype.writeText",
     "missing": "delete Navigator.prototype.clipboard",
+    "undefined": "Object.defineProperty(navigator, 'clipboard', { value: undefined })",
 }
 
 SELECTED = """() => {
@@ -22,7 +23,7 @@ SELECTED = """() => {
 
 FITS = """() => {
   const field = document.activeElement
-  const box = field.getBoundingClientRect()
+  const box = field.form.getBoundingClientRect()
   return box.left >= 0 && box.right <= 352 && box.top >= 0 && box.bottom <= 800
     && field.scrollHeight <= field.clientHeight && field.scrollWidth <= field.clientWidth
     && document.documentElement.scrollWidth <= 352
@@ -76,8 +77,8 @@ with open_browser() as browser:
     # A search can change the pool while its link is showing.
     page.click("Done", "Lagoon", "Find the sharpest depth")
     assert pool_of(shown_link(page, clipboard))["depth"] == 140
-    until("the search to end", lambda: page.text(".peak"), 240)
+    peak = until("the search to end", lambda: page.text(".peak"), 240)
     link = until("the link to be selected again", lambda: page.run(SELECTED), 10)
-    assert pool_of(link)["depth"] == 115
+    assert f"{pool_of(link)['depth']} cm" == peak != "140 cm"
     skip_a_minute(page)
     assert page.run(SELECTED) == link

@@ -2,7 +2,9 @@ import site
 import widgets/toasts
 import widgets/tooltips
 import ./keys
+import ./link
 import ./saving
+import ./views/link_dialog { LinkDialog }
 import ./views/save_dialog { SaveDialog }
 import ./views/gallery { Gallery }
 import ./views/sidebar { Sidebar }
@@ -25,6 +27,7 @@ view Page() {
     </main>
     <Sidebar/>
     if saving.is_open { <SaveDialog/> }
+    if link.is_shown { <LinkDialog/> }
     <toasts.ToastList/>
     <tooltips.Tooltips/>
   </div>

@@ -1,6 +1,7 @@
 // The keyboard's shortcuts.
 import widgets/shortcuts { Command }
 import ./full_screen
+import ./link
 import ./player
 import ./saving
 import ./studio
@@ -29,7 +30,7 @@ fn commands() -> List<Command<Deed>> {
 }
 
 pub fn press(event: KeyEvent) {
-  if saving.is_open { return }
+  if saving.is_open or link.is_shown { return }
   deed = @listener.press(event, commands()) else return
   match deed {
     :undo => studio.undo()

@@ -3,21 +3,40 @@ import browser
 import codec
 import json
 import router
+import tasks
 import widgets/toasts
 import ./pool/scene { Scene }
 import ./studio
 
 const prefix = "pool="
 
+var page_address = ""
+pub live url = "{@page_address}#{prefix}{write_scene(studio.scene)}"
+
+// The link is shown, to be copied by hand, unless the clipboard took it.
+pub var is_shown = false
+
+pub fn dismiss() { @is_shown = false }
+
 pub action copy_link() {
   skip if running
 
-  (page, _) = window.location.href.cut('#')
-  if await Clipboard.write("{page}#{prefix}{write_scene(studio.scene)}") {
+  @page_address = window.location.href.cut('#').0
+
+  // A browser whose clipboard is switched off may throw, which is a panic here.
+  is_copied = await tasks.isolated(() => await try_to_copy()) catch _ { false }
+  if is_copied {
     toasts.show("Copied a link to this pool.", kind: :success)
   } else {
-    toasts.show("This browser wouldn't copy the link.", kind: :error)
+    @is_shown = true
   }
+}
+
+fn try_to_copy() -> Bool {
+  is_written = await Clipboard.write(@url)
+
+  // With no clipboard, that tries an older way of copying, which may claim to work when it hasn't.
+  is_written and navigator.supports("clipboard") and navigator.clipboard.supports("writeText")
 }
 
 fn write_scene(scene: Scene) -> Text { codec.base64(json.encode(scene)) }

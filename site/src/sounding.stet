@@ -23,7 +23,9 @@ pub action search() {
   sharpest = @best else return
 
   // Someone who has moved the slider meanwhile has the last word.
-  if studio.scene.depth == scene.depth { sources.change_under_grip(it => it.depth = sharpest.depth) }
+  if studio.scene.depth == scene.depth {
+    sources.change_under_grip(it => it.depth = sharpest.depth)
+  }
 }
 
 fn try_every_depth(scene: Scene) {
