@@ -1,5 +1,5 @@
-import test_tabs { BoundingBox, css }
-import ./helpers { link_to, open_paused, open_small, pool }
+import test_tabs { BoundingBox, BrowserTab, css, role }
+import ./helpers { link_to, open_paused, open_small, pool, settle }
 import ./pool/scene { Ripple, Scene, Shape }
 
 with test_tabs
@@ -72,4 +72,22 @@ test "markers at the pool's corners never make the page scroll sideways" {
     tab.visit(link_to(Scene { ripples, shape }))
     expect tab.count(css(".heading")) == 8 and not tab.overflows_horizontally(css("html"))
   }
+}
+
+const meter_explained = "The light on the floor, compared with calm water"
+
+// Goes once round the page by Tab, and gives each tooltip that appears.
+fn tips_by_keyboard(tab: BrowserTab) -> List<Text> {
+  var tips = List<Text>()
+  for _ in 0..tab.count(css("button:enabled, input, [tabindex='0']")) {
+    tab.press("tab")
+    settle()
+    tips.append(tab.texts(role(:tooltip)))
+  }
+
+  tips
+}
+
+test "Tab reaches what the meter compares" {
+  expect tips_by_keyboard(open_small()).has(meter_explained)
 }
