@@ -1,4 +1,4 @@
-import test_tabs { BoundingBox, BrowserTab, css, role }
+import test_tabs { BoundingBox, BrowserTab, css, role, wait }
 import ./helpers { link_to, open_paused, open_small, pool, settle }
 import ./pool/scene { Ripple, Scene, Shape }
 
@@ -76,8 +76,9 @@ test "markers at the pool's corners never make the page scroll sideways" {
 
 const meter_explained = "The light on the floor, compared with calm water"
 
-// Goes once round the page by Tab, and gives each tooltip that appears.
+// Goes down the whole page by Tab, and gives each tooltip that appears.
 fn tips_by_keyboard(tab: BrowserTab) -> List<Text> {
+  tab.click(css("h1"))
   var tips = List<Text>()
   for _ in 0..tab.count(css("button:enabled, input, [tabindex='0']")) {
     tab.press("tab")
@@ -88,6 +89,19 @@ fn tips_by_keyboard(tab: BrowserTab) -> List<Text> {
   tips
 }
 
-test "Tab reaches what the meter compares" {
-  expect tips_by_keyboard(open_small()).has(meter_explained)
+test "every tooltip can be had by keyboard, and by touch unless it only names its button" {
+  set_time_limit(120s)
+  tab = open_small()
+
+  // This leaves both Undo and Redo enabled.
+  for button in ["Lido", "Hammam", "Undo"] { tab.click(button) }
+  tips = Set.of(tips_by_keyboard(tab))
+  expect tips.size == tab.count(css("[data-tip]")) and tips.has(meter_explained)
+  for tip in tips {
+    words = tip.strip_suffix(" F") else tip
+    if tab.count(role(:button, words)) == 1 { continue }
+    tab.tap(css("[data-tip='{words}'] button"))
+    wait(1m)
+    expect tab.texts(role(:dialog)) == [words] and tab.count(role(:group, words)) == 1
+  }
 }
