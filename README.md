@@ -26,6 +26,8 @@ tried in Chromium.
   it, or use the arrow keys, and Delete removes it.
 - Set the sun and the depth, or press **Find the sharpest depth**. Moving a ripple stops the search.
   One that's only being held when the search ends can still be dragged, as the next step to undo.
+- The meter compares the light on the floor with calm water's. It says so itself when it's pressed
+  or reached by Tab, and to a screen reader.
 - **Loop** has the loop's length, and shows how each rhythm was nudged to fit it.
 - **Save…** makes an MP4 of one loop at up to 4K, or a PNG at up to 5K, in the shape of a monitor, a
   laptop or a phone. Video needs a browser with WebCodecs, on https or localhost.
@@ -108,7 +110,7 @@ In site/src, pool/ is the rules and the rendering, which runs as Wasm in workers
 views/ is the markup, and the files beside them hold the page's state. While the loop plays, it's
 drawn as finely as the device can keep up with, and it sharpens when it's paused.
 
-The page uses Stet's look, icons, dialog, tabs, toasts, tooltips, shortcuts and extra/undo. It leaves
-out extra/data_table, since the loop's few rows are drawings with nothing to sort; extra/zoomable and
-extra/gestures, since the picture is never panned or zoomed; and extra/panes, since the settings need
-no more room than they have.
+The page uses Stet's look, icons, dialog, tabs, toasts, tooltips, a popover, shortcuts and extra/undo.
+It leaves out extra/data_table, since the loop's few rows are drawings with nothing to sort;
+extra/zoomable and extra/gestures, since the picture is never panned or zoomed; and extra/panes, since
+the settings need no more room than they have.

@@ -19,10 +19,27 @@ input {
 }
 
 .meter {
+  position: relative;
+  margin-inline-start: 0.75rem;
+}
+
+/* This button lies under the figures, so that a press anywhere on the meter reaches it. */
+.explain {
+  position: absolute;
+  inset: 0;
+  justify-content: end;
+  height: auto;
+  padding: 0 0.25rem;
+}
+
+dl {
+  position: relative;
+  z-index: 1;
+  pointer-events: none;
   display: grid;
   grid-template-columns: repeat(3, 4rem);
   gap: 0;
-  margin: 0 0 0 0.75rem;
+  margin: 0 1.5rem 0 0;
   line-height: 1.25;
   text-align: center;
 }
