@@ -100,8 +100,9 @@ test "every tooltip can be had by keyboard, and by touch unless it only names it
   for tip in tips {
     words = tip.strip_suffix(" F") else tip
     if tab.count(role(:button, words)) == 1 { continue }
+    expect tab.count(role(:group, words)) == 1
     tab.tap(css("[data-tip='{words}']"))
     wait(1m)
-    expect tab.texts(role(:dialog)) == [words] and tab.count(role(:group, words)) == 1
+    expect tab.texts(role(:dialog)) == [words]
   }
 }
