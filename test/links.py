@@ -70,8 +70,7 @@ with open_browser() as browser:
         page.click("Done")
         until("the link to go", lambda: page.text("dialog") is None)
 
-    page.visit(f"/site/#pool={base64.b64encode(json.dumps(CROWDED).encode()).decode()}")
-    until("the crowded pool", lambda: page.text(".marker:nth-of-type(8)"))
+    page.show(CROWDED)
     assert len(pool_of(shown_link(page, clipboard))["ripples"]) == 8
 
     # A search can change the pool while its link is showing.

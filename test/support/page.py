@@ -29,20 +29,30 @@ SLIDE = """(label, value) => {
 }"""
 
 
+def link_to(scene):
+    return f"/site/#pool={base64.b64encode(json.dumps(scene).encode()).decode()}"
+
+
 class Page(Tab):
     def __init__(self, browser, shape="wide", setup=""):
         super().__init__(browser, setup)
         self.shape = SHAPES[shape]
-        scene = json.dumps({"ripples": RIPPLES, "seconds": 2, "shape": shape, "depth": 20})
+        scene = {"ripples": RIPPLES, "seconds": 2, "shape": shape, "depth": 20}
 
         # A change has the link's pool remembered, so the second visit never draws any other.
-        self.open_pool(f"/site/#pool={base64.b64encode(scene.encode()).decode()}")
+        self.open_pool(link_to(scene))
         self.run(SLIDE, "Depth", 120)
         self.open_pool("/site/?again")
 
     def open_pool(self, path):
         self.visit(path)
         until("the pool", lambda: self.text(".clock") == "0.0 / 2 s")
+
+    def show(self, scene):
+        self.shape = SHAPES[scene.get("shape", "wide")]
+        self.visit("/blank.html")
+        self.visit(link_to(scene))
+        until("the link's pool", lambda: self.text("[aria-label=Undo]:enabled") is not None)
 
     def click(self, *labels):
         for label in labels:

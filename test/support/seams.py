@@ -1,0 +1,83 @@
+"""Decodes a saved video, and judges how evenly its detail runs round the loop."""
+import struct
+
+from .browser import Tab
+
+# A frame's detail is the mean difference in red, green and blue between each pixel and the one on
+# its left.
+DETAILS = """async (name, config, samples) => {
+  const file = await (await fetch(`/downloads/${name}`)).blob()
+  const details = []
+  const measure = frame => {
+    const [width, height] = [frame.displayWidth, frame.displayHeight]
+    const pen = new OffscreenCanvas(width, height).getContext("2d", { willReadFrequently: true })
+    pen.drawImage(frame, 0, 0)
+    frame.close()
+    details.push(total(pen.getImageData(0, 0, width, height).data, width) / 3 / (width - 1) / height)
+  }
+
+  const total = (levels, width) => {
+    let sum = 0
+    for (let row = 0; row < levels.length; row += 4 * width) {
+      for (let at = row + 4; at < row + 4 * width; at++) sum += Math.abs(levels[at] - levels[at - 4])
+    }
+
+    return sum
+  }
+
+  const decoder = new VideoDecoder({ output: measure, error: () => {} })
+  decoder.configure({ ...config, description: config.description && new Uint8Array(config.description) })
+  for (const [timestamp, [start, size, type]] of samples.entries()) {
+    const data = await file.slice(start, start + size).arrayBuffer()
+    decoder.decode(new EncodedVideoChunk({ type, timestamp, data }))
+    while (decoder.decodeQueueSize > 2) await new Promise(done => decoder.ondequeue = done)
+  }
+
+  await decoder.flush()
+  return details
+}"""
+
+
+def ring(x, y, wavelength, tempo, reach, strength=50):
+    return dict(x=x, y=y, wavelength=wavelength, tempo=tempo, reach=reach, strength=strength)
+
+
+DEEP = {"depth": 300, "sun_height": 30}
+BUSIEST = {
+    **DEEP,
+    "seconds": 2,
+    "ripples": [ring(x, y, 8, 90, 160, 100) for x in (200, 400, 600, 800) for y in (300, 700)],
+}
+
+
+class Video:
+    def __init__(self, browser, file):
+        data = file.read_bytes()
+        self.size, header = len(data), data[: data.index(b"mdat")]
+
+        def box(name):
+            at = header.index(name)
+            return header[at + 4 : at - 4 + int.from_bytes(header[at - 4 : at], "big")]
+
+        def numbers(name):
+            return [number for (number,) in struct.iter_unpack(">I", box(name))]
+
+        self.keys, start, samples = numbers(b"stss")[2:], numbers(b"stco")[2], []
+        for number, size in enumerate(numbers(b"stsz")[3:], 1):
+            samples.append([start, size, "key" if number in self.keys else "delta"])
+            start += size
+
+        self.config = {"codec": "vp09.00.60.08"}
+        if b"avcC" in header:
+            self.config = {"codec": f"avc1.{box(b'avcC')[1:4].hex()}", "description": list(box(b"avcC"))}
+        player = Tab(browser)
+        player.visit("/blank.html")
+        self.details = player.run(DETAILS, file.name, self.config, samples)
+
+    def expect_no_snap(self, what, frames):
+        """Each frame's detail is within a tenth of the next one's, all the way round."""
+        assert len(self.details) == frames, f"{what} has {len(self.details)} frames"
+        for frame, (one, other) in enumerate(zip(self.details, self.details[1:] + self.details)):
+            assert abs(one - other) <= max(one, other) / 10, (
+                f"{what} snaps after frame {frame}, from a detail of {one:.2f} to {other:.2f}"
+            )
