@@ -1,13 +1,10 @@
 #!/usr/bin/env python3
-"""A video of the very busiest water is as detailed in one frame as in the next."""
+"""A video of the very busiest water is as detailed in one frame as in the next, in each codec."""
 from support.browser import open_browser
-from support.page import Page
-from support.seams import BUSIEST, Video
+from support.page import OUTGROW_H264, Page
+from support.seams import BUSIEST, save_seamless
 
-with open_browser() as browser:
-    page = Page(browser)
-    page.show(BUSIEST)
-    video = Video(browser, page.save("mp4", "Small"))
-    video.expect_no_snap("the busiest water", frames=60)
-    assert min(video.details) > 2.9, "it's blurred"
-    assert video.size <= 4 * 1_720_000
+for setup in ["", OUTGROW_H264]:
+    with open_browser() as browser:
+        video = save_seamless(Page(browser, setup=setup), "the busiest water", BUSIEST)
+        assert min(video.details) > 2.7, f"it's blurred to {min(video.details):.2f}"

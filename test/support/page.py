@@ -28,6 +28,15 @@ SLIDE = """(label, value) => {
   for (const type of ["input", "change"]) slider.dispatchEvent(new Event(type, { bubbles: true }))
 }"""
 
+# Level 1 of H.264 is too small for any of the page's videos, just as the page's own level is for
+# the largest. So this reaches VP9 the way that they do, without the minutes that they take.
+OUTGROW_H264 = """
+  const configure = VideoEncoder.prototype.configure
+  VideoEncoder.prototype.configure = function (settings) {
+    configure.call(this, { ...settings, codec: settings.codec.replace(/(avc1.{5})../, "$10a") })
+  }
+"""
+
 
 def link_to(scene):
     return f"/site/#pool={base64.b64encode(json.dumps(scene).encode()).decode()}"

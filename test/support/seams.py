@@ -1,7 +1,9 @@
 """Decodes a saved video, and judges how evenly its detail runs round the loop."""
+import random
 import struct
 
 from .browser import Tab
+from .page import SHAPES
 
 # A frame's detail is the mean difference in red, green and blue between each pixel and the one on
 # its left.
@@ -43,11 +45,55 @@ def ring(x, y, wavelength, tempo, reach, strength=50):
 
 
 DEEP = {"depth": 300, "sun_height": 30}
+DEEP_LAGOON = {
+    **DEEP,
+    "ripples": [
+        ring(190, 280, 20, 17, 120),
+        ring(780, 220, 15, 21, 120),
+        ring(560, 780, 24, 14, 120),
+        ring(240, 740, 10, 26, 110, 35),
+    ],
+}
+
 BUSIEST = {
     **DEEP,
     "seconds": 2,
     "ripples": [ring(x, y, 8, 90, 160, 100) for x in (200, 400, 600, 800) for y in (300, 700)],
 }
+
+
+def any_pool(seed):
+    """A pool in a two-second loop, from anywhere in the range of each setting."""
+    draw = random.Random(seed)
+    ranges = [(0, 1000), (0, 1000), (8, 60), (1, 90), (20, 160), (1, 100)]
+    return {
+        "seconds": 2,
+        "ripples": [
+            {
+                **ring(*(draw.randint(*span) for span in ranges)),
+                "kind": draw.choice(["rings", "swell"]),
+                "heading": draw.randrange(360),
+            }
+            for _ in range(draw.randint(1, 8))
+        ],
+        "depth": draw.randrange(20, 301, 5),
+        "sun_height": draw.randint(30, 90),
+        "shape": draw.choice(list(SHAPES)),
+        "glaze": draw.choice(["aqua", "lido", "cobalt", "jade", "sand", "rose", "lilac", "slate"]),
+        "tile_size": draw.choice(["mosaic", "small", "large"]),
+    }
+
+
+def save_seamless(page, what, scene, size="Small"):
+    """Saves a video, and expects no snap in it, and no more than a bit for each pixel."""
+    page.show(scene)
+    file = page.save("mp4", size)
+    video = Video(page.browser, file)
+    file.unlink()
+    frames, (width, height) = 30 * scene.get("seconds", 12), page.pixels_at(size)
+    video.expect_no_snap(what, frames)
+    assert 8 * video.size <= frames * width * height, f"{what} takes {video.size} bytes"
+    return video
 
 
 class Video:
