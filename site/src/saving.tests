@@ -73,7 +73,7 @@ test "a video holds exactly one loop, even after one has been canceled" {
   file = download(tab)
   expect file.name == "pool-1280x720.mp4"
   timing = contents(file.body, "moov/trak/mdia/mdhd")
-  expect (word(timing, 3), word(timing, 4)) == (30, 60)
+  expect (word(timing, 3), word(timing, 4)) == (30_000, 60_000)
   expect table_of(file.body, "stss")[2] == 1
   expect table_of(file.body, "stsz")[3..].sum() == contents(file.body, "mdat").size
 }

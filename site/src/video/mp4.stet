@@ -17,6 +17,10 @@ pub data Track {
 const one = 1 << 16
 const identity_matrix = [one, 0, 0, 0, one, 0, 0, 0, 1 << 30]
 
+// A player rounds the time that it seeks to. With a tick for each frame, that could land on the
+// next key frame.
+const ticks_per_frame = 1000
+
 pub fn header(track: Track) -> List<u8> {
   file_type = box("ftyp", ["isom", words([0]), "isommp42"])
   data_start = file_type.size + movie(track, 0).size + 8
@@ -24,7 +28,7 @@ pub fn header(track: Track) -> List<u8> {
   concat([file_type, movie(track, data_start), words([8 + data_size]), "mdat"])
 }
 
-// Time is counted in frames, so the last frame lasts exactly as long as the others.
+// Time is counted in whole frames, so the last frame lasts exactly as long as the others.
 fn movie(track: Track, data_start: Int) -> List<u8> {
   frames = track.samples.size
   timing = words([0, 0, 0, track.frames_per_second, frames])
@@ -40,7 +44,9 @@ fn movie(track: Track, data_start: Int) -> List<u8> {
   ])
   track_header =
     box("tkhd", [words([is_enabled, 0, 0, track_id, 0, frames]), zeros(16), matrix, size])
-  media_header = box("mdhd", [timing, halves([no_language, 0])])
+  media_timing =
+    words([0, 0, 0, track.frames_per_second * ticks_per_frame, frames * ticks_per_frame])
+  media_header = box("mdhd", [media_timing, halves([no_language, 0])])
   handler = box("hdlr", [zeros(8), "vide", zeros(13)])
   media = box("mdia", [media_header, handler, media_information(track, data_start)])
   box("moov", [movie_header, box("trak", [track_header, media])])
@@ -61,7 +67,7 @@ fn sample_table(track: Track, data_start: Int) -> List<u8> {
 
   box("stbl", [
     box("stsd", [words([0, 1]), sample_entry(track)]),
-    box("stts", [words([0, 1, sizes.size, 1])]),
+    box("stts", [words([0, 1, sizes.size, ticks_per_frame])]),
     box("stss", [words([0, keys.size]), words(keys)]),
     box("stsc", [words([0, 1, 1, sizes.size, 1])]),
     box("stsz", [words([0, 0, sizes.size]), words(sizes)]),

@@ -14,7 +14,7 @@ test "the header leads to each frame, and has the standard's layout" {
 
   expect contents(file, "mdat") == "aaabcc" and file[table_of(file, "stco")[2]..] == "aaabcc"
   expect table_of(file, "stsz") == [0, 0, 3, 3, 1, 2] and table_of(file, "stss") == [0, 2, 1, 3]
-  expect table_of(file, "stts") == [0, 1, 3, 1]
+  expect table_of(file, "stts") == [0, 1, 3, 1000]
 
   whole = contents(file, "moov/mvhd")
   expect whole.size == 100 and (word(whole, 3), word(whole, 4)) == (30, 3)
