@@ -10,16 +10,6 @@ tried in Chromium.
     stet prove
     stet release          # writes the site to site/dist
 
-## Questions for the owner
-
-- **Should videos be larger, so that busy water loops cleanly?** In a Small video of Lagoon at 300 cm
-  under a 30° sun, the grout smears away and snaps back at the seam. Four times the bits cure that,
-  and make the file four times the size. The largest is already 250 MB.
-- **Should the browser keep more than one pool?** Choosing a preset, changing a link's pool or making
-  a change in a second tab replaces the remembered one. Undo only lasts until the tab is reloaded.
-- **Should a wave stop at the picture's edge?** It comes back at the opposite one, so a lone ring
-  that reaches further than the edge crosses itself and isn't round.
-
 ## Using it
 
 - Start from one of six pools. Click the water to add a ripple, up to eight. Drag its number to move
@@ -43,10 +33,30 @@ tried in Chromium.
   wave stands still or flickers. A tie goes to the slower count.
 - The pool has no walls. Waves and light that leave by one edge come back at the opposite one, so all
   of the light stays in the picture. The picture also follows a slanting sun's light sideways, so
-  that rings stay under their markers.
+  that rings stay under their markers. A lone ring that reaches past the edge crosses itself.
+- The browser remembers one pool. Choosing a preset, changing a link's pool or making a change in a
+  second tab replaces it, and Undo only lasts until the tab is reloaded.
 - *Sharpness* is how much the light changes from one pixel to the next, for how much it varies in
   all. Light that's brighter than white counts as white. It's judged for every depth on the slider,
   at seven or more moments of the loop, which catch each wave all round its cycle.
+
+## How a video hides its seam
+
+A frame's *detail* is the mean difference in red, green and blue between each pixel and the one on its
+left. A video *snaps* where that changes by over a tenth from one frame to the next, counting the
+first as next after the last.
+
+A recording starts out compact, at up to a quarter of a bit for each pixel, and is played back as it's
+made. If it snaps or its tiles fade, it starts again with every frame stored by itself, so that the
+last is made just as the first is. That file is up to four times the size, which for the largest is
+about 900 MB. There are three limits:
+
+- The very busiest water needs more bits than that, so it's softer than on the page, evenly all round
+  the loop. Eight rings of 8 cm at full strength, 300 cm deep, keep about four fifths of their detail
+  in Small.
+- A video follows the water. Fast waves that all fall into step can change the picture's own detail
+  by nearly a tenth in one frame, and the video's by a little more.
+- The sizes were measured with Chromium's own encoders. Another browser's may make busy water softer.
 
 ## The rules, and what's proved
 
@@ -77,6 +87,9 @@ into a file is only tested.
 
 - A link or a remembered pool is refused if a setting is out of range.
 - A recording is refused unless the encoder gave back exactly one loop's count of frames.
+- A compact video is kept only if it neither snaps nor fades, going by every seventh row of each frame.
+  It's proved that details which pass have no snap among them (video/evenness.stet). Measuring them is
+  only tested, and so is a video whose frames are stored by themselves.
 
 ## What's only tested
 
@@ -92,22 +105,25 @@ By `stet test`:
 By the scripts in test/, on the built site with real workers:
 
 - A small video in each codec, in Chromium's own player, with every frame compared with the canvas.
+- The detail of every frame, and the file's size, for the busiest water in each codec and for a few
+  pools drawn at random.
 - A 5K still in each shape against the canvas, and an HD one to the last bit.
 - The notices for a browser that can't draw, search or save, and a frame that's late or lost.
 - That the link is the same, and opens its pool, whether the clipboard works, refuses or is missing.
 - Filling the screen and leaving it faster than the browser can follow.
 
 slow/every_video.py saves a two-second video in every shape and size, and compares five frames of each.
-It takes about ten minutes, so run it by hand, after `stet build`, when the recorder or a size changes.
+slow/every_seam.py looks for a snap in the six presets, in Lagoon at 300 cm and in 30 more drawn pools.
+Each takes about twenty minutes, so run them by hand, after `stet build`, when the recorder or a size
+changes.
 
-No test saves a longer video, or uses another player. Video is lossy, so its first frame has different
-noise from its last, which shows in very busy water. Some players also pause as they start over.
+No test saves a video of over 20 seconds, or uses another player. Some players pause as they start over.
 
 ## The code
 
 In site/src, pool/ is the rules and the rendering, which runs as Wasm in workers. A frame goes through
-`rhythm`, `surface`, `refraction`, `caustics` and `picture`, in that order. video/ writes MP4 files,
-views/ is the markup, and the files beside them hold the page's state. While the loop plays, it's
+`rhythm`, `surface`, `refraction`, `caustics` and `picture`, in that order. video/ writes MP4 files
+and judges their detail, views/ is the markup, and the files beside them hold the page's state. While the loop plays, it's
 drawn as finely as the device can keep up with, and it sharpens when it's paused.
 
 The page uses Stet's look, icons, dialog, tabs, toasts, tooltips, a popover, shortcuts and extra/undo.

@@ -29,8 +29,8 @@ for preset, seconds in PRESETS.items():
         assert preset != "Hammam" or min(video.details[0], video.details[-1]) > 4.1
     print(f"{preset}: passed", flush=True)
 
-for seed in range(5, 35):
+for seed in range(4, 34):
     with open_browser() as browser:
-        page = Page(browser, setup=OUTGROW_H264 if seed % 3 == 0 else "")
+        page = Page(browser, setup=OUTGROW_H264 if seed % 3 == 1 else "")
         save_seamless(page, f"pool {seed}", any_pool(seed), "HD" if seed % 4 == 0 else "Small")
     print(f"pool {seed}: passed", flush=True)

@@ -2,6 +2,7 @@
 import browser
 import worker
 import ./painter
+import ./playback { Playback, Uneven }
 import ./pool/engine
 import ./pool/field { Zoom }
 import ./pool/rhythm { frames_per_second }
@@ -11,12 +12,20 @@ import ./video/mp4 { Sample, Setup, Track }
 
 // H.264 plays nearly everywhere, and its baseline profile keeps the frames in order. VP9 is for a
 // browser or a size that can't have it.
-table Codec | id: Str {
-  h264      | "avc1.42e033"
-  vp9       | "vp09.00.60.08"
+//
+// Chromium's own encoders give a key frame a few times the bits that they're asked for, which is
+// four times for H.264 and six for VP9. `key_bits` allows for that, so that a file of key frames is
+// at most four times the size of a compact one. It's in bits for a hundred pixels.
+table Codec | id: Str         | key_bits: Int {
+  h264      | "avc1.42e033"   | 24
+  vp9       | "vp09.00.60.08" | 12
 }
 
-const pixels_per_bit = 4
+// A compact video stores how each frame differs from the one before. Busy water differs too much,
+// so its tiles smear and then snap back at the seam. Key frames each stand alone, and can't drift.
+type Method = compact | key_frames
+
+const compact_bits = 25
 const longest_queue = 4
 
 // An encoder takes a while to settle on a quality, which would add to its noise at the seam. So
@@ -37,14 +46,22 @@ pub fn record(scene: Scene, zoom: Zoom) -> Blob {
   on_exit(() => @chunks = [])
   if not is_available() { fail RecordingFailed {} }
   for codec in Codec.all {
-    return await record_with(codec, scene, zoom) catch _ { continue }
+    return await record_evenly(codec, scene, zoom) catch _ { continue }
   }
 
   fail RecordingFailed {}
 }
 
-fn record_with(codec: Codec, scene: Scene, zoom: Zoom) -> Blob {
+fn record_evenly(codec: Codec, scene: Scene, zoom: Zoom) -> Blob {
+  await record_with(codec, :compact, scene, zoom) catch Uneven(_) {
+    await record_with(codec, :key_frames, scene, zoom)
+  }
+}
+
+fn record_with(codec: Codec, method: Method, scene: Scene, zoom: Zoom) -> Blob {
   (width, height) = (scene.shape.width * zoom, scene.shape.height * zoom)
+  check: Playback? = if method == :compact { playback.open(codec.id, width, height) } else { none }
+  on_exit(() => if check is some(open) { open.close() })
   @chunks = []
   listeners = VideoEncoderInit()
   listeners.on_output(chunk => if chunk.timestamp >= F64(microseconds(run_up)) {
@@ -55,29 +72,36 @@ fn record_with(codec: Codec, scene: Scene, zoom: Zoom) -> Blob {
   listeners.on_error(_ => {})
   encoder = VideoEncoder(listeners)
   on_exit(() => if encoder.state != :closed { encoder.close() })
-  encoder.configure(settings(codec, width, height)) catch _ { fail RecordingFailed {} }
-  await encode_loop(encoder, scene, zoom)
+  encoder.configure(settings(codec, method, width, height)) catch _ { fail RecordingFailed {} }
+  await encode_loop(encoder, method, check, scene, zoom)
   await encoder.flush()
 
   // A dropped frame would be a jump in the loop.
   if @chunks.size != rhythm.frame_count(scene.seconds) { fail RecordingFailed {} }
+  if check is some(open) { await open.finish(@chunks) }
   assemble(codec, width, height)
 }
 
-fn settings(codec: Codec, width: Int, height: Int) -> VideoEncoderConfig {
+fn settings(codec: Codec, method: Method, width: Int, height: Int) -> VideoEncoderConfig {
+  (bits, hardware): (Int, HardwareAcceleration) = match method {
+    :compact => (compact_bits, :no_preference)
+    :key_frames => (codec.key_bits, :prefer_software)
+  }
+
   VideoEncoderConfig(
     codec: codec.id,
     width: width,
     height: height,
     framerate: frames_per_second,
-    bitrate: width * height * frames_per_second / pixels_per_bit,
+    bitrate: width * height * frames_per_second * bits / 100,
+    hardware_acceleration: hardware,
     avc: AvcEncoderConfig(format: :annexb),
   )
 }
 
 fn microseconds(frames: Int) -> Int { frames * 1_000_000 / frames_per_second }
 
-fn encode_loop(encoder: VideoEncoder, scene: Scene, zoom: Zoom) {
+fn encode_loop(encoder: VideoEncoder, method: Method, check: Playback?, scene: Scene, zoom: Zoom) {
   frames = rhythm.frames_to_record(scene.seconds, run_up)
   var sent = 0
   for batch in frames.chunks(painter.lanes()) {
@@ -88,10 +112,13 @@ fn encode_loop(encoder: VideoEncoder, scene: Scene, zoom: Zoom) {
     for planes in pictures {
       frame = video_frame(planes else fail RecordingFailed {}, scene, zoom, sent)
       on_exit(() => frame.close())
-      encoder.encode(frame, key_frame: sent == run_up) catch _ { fail RecordingFailed {} }
+      if sent >= run_up and check is some(open) { open.expect_frame(frame) }
+      is_key = method == :key_frames or sent == run_up
+      encoder.encode(frame, key_frame: is_key) catch _ { fail RecordingFailed {} }
       sent += 1
     }
 
+    if check is some(open) { open.keep_up(@chunks) }
     @progress = F64(sent) / F64(frames.size)
     while encoder.encode_queue_size > longest_queue { _ = await encoder.next_dequeue() }
   }

@@ -1,0 +1,10 @@
+#!/usr/bin/env python3
+"""The busiest water's video is as detailed in one frame as in the next, and calm water's is small."""
+from support.browser import open_browser
+from support.page import Page
+from support.seams import BUSIEST, save_seamless
+
+with open_browser() as browser:
+    video = save_seamless(Page(browser), "the busiest water", BUSIEST)
+    assert min(video.details) > 2.9, f"it's blurred to {min(video.details):.2f}"
+    assert save_seamless(Page(browser), "calm water", {"seconds": 2}).size < 100_000
