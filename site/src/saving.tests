@@ -95,3 +95,24 @@ test "the 4K videos that are too large for H.264 get under way all the same" {
   expect tab.count(css("dialog .alert")) == 0
   tab.click("Cancel")
 }
+
+fn time_left(tab: BrowserTab) -> List<Text> {
+  tab.texts(css("dialog [role=status]")).filter(words => not words.is_empty())
+}
+
+test "a recording says how long is left once it has a pace of its own, and a still doesn't" {
+  set_time_limit(10m)
+  tab = open_small()
+  for size in ["4K", "Small"] {
+    for button in ["Save…", size] { tab.click(button) }
+    expect time_left(tab).is_empty() and not tab.has_text(css("dialog"), "minutes")
+    tab.click("Download")
+    expect time_left(tab).is_empty() and progress(tab) == 0.0
+    expect becomes_true(5s, () => not time_left(tab).is_empty())
+    expect time_left(tab)[0].starts_with("About ") and time_left(tab)[0].ends_with(" left.")
+    tab.click("Cancel")
+  }
+
+  for button in ["Save…", "Still", "HD"] { tab.click(button) }
+  always(() => time_left(tab).is_empty(), () => _ = download(tab))
+}
