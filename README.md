@@ -20,7 +20,8 @@ tried in Chromium.
   or reached by Tab, and to a screen reader.
 - **Loop** has the loop's length, and shows how each rhythm was nudged to fit it.
 - **Save…** makes an MP4 of one loop at up to 4K, or a PNG at up to 5K, in the shape of a monitor, a
-  laptop or a phone. Video needs a browser with WebCodecs, on https or localhost.
+  laptop or a phone. Video needs a browser with WebCodecs, on https or localhost. Once a recording
+  has a pace to go by, the dialog says about how long is left.
 - F fills the screen, P plays or pauses, and Ctrl+Z undoes. The browser remembers the pool that you
   changed last, and the link button copies an address that opens it for someone else. Opening a link
   leaves your own pool remembered, until you change the link's.
@@ -48,8 +49,8 @@ first as next after the last.
 
 A recording starts out compact, at up to a quarter of a bit for each pixel, and is played back as it's
 made. If it snaps or its tiles fade, it starts again with every frame stored by itself, so that the
-last is made just as the first is. That file is up to four times the size, which for the largest is
-about 900 MB. There are three limits:
+last is made just as the first is. The bar and the time left start again too. That file is up to four
+times the size, which for the largest is about 900 MB. There are three limits:
 
 - The very busiest water needs more bits than that, so it's softer than on the page, evenly all round
   the loop. Eight rings of 8 cm at full strength, 300 cm deep, keep about four fifths of their detail
@@ -107,6 +108,7 @@ By the scripts in test/, on the built site with real workers:
 - A small video in each codec, in Chromium's own player, with every frame compared with the canvas.
 - The detail of every frame, and the file's size, for the busiest water in each codec and for a few
   pools drawn at random.
+- The time that a recording says is left, against the clock.
 - A 5K still in each shape against the canvas, and an HD one to the last bit.
 - The notices for a browser that can't draw, search or save, and a frame that's late or lost.
 - That the link is the same, and opens its pool, whether the clipboard works, refuses or is missing.

@@ -1,6 +1,7 @@
 // Records one loop as an MP4 file. It goes frame by frame, so a slow device makes the same loop.
 import browser
 import worker
+import ./countdown { Countdown }
 import ./painter
 import ./playback { Playback, Uneven }
 import ./pool/engine
@@ -36,13 +37,15 @@ pub data RecordingFailed {}
 
 // This goes from 0 to 1.
 pub var progress = 0.0
+
+// This is none until the recording that's under way has a pace to go by.
+pub var time_left: Duration? = none
 var chunks = List<EncodedVideoChunk>()
 
 // A browser only has WebCodecs on https or localhost, if at all.
 pub fn is_available() -> Bool { window.supports("VideoEncoder") }
 
 pub fn record(scene: Scene, zoom: Zoom) -> Blob {
-  @progress = 0.0
   on_exit(() => @chunks = [])
   if not is_available() { fail RecordingFailed {} }
   for codec in Codec.all {
@@ -63,6 +66,11 @@ fn record_with(codec: Codec, method: Method, scene: Scene, zoom: Zoom) -> Blob {
   check: Playback? = if method == :compact { playback.open(codec.id, width, height) } else { none }
   on_exit(() => if check is some(open) { open.close() })
   @chunks = []
+  on_exit(() => {
+    @progress = 0.0
+    @time_left = none
+  })
+
   listeners = VideoEncoderInit()
   listeners.on_output(chunk => if chunk.timestamp >= F64(microseconds(run_up)) {
     @chunks.push(chunk)
@@ -103,7 +111,8 @@ fn microseconds(frames: Int) -> Int { frames * 1_000_000 / frames_per_second }
 
 fn encode_loop(encoder: VideoEncoder, method: Method, check: Playback?, scene: Scene, zoom: Zoom) {
   frames = rhythm.frames_to_record(scene.seconds, run_up)
-  var sent = 0
+  var sent = 0, pace = Countdown(frames.size)
+  start = Clock.monotonic()
   for batch in frames.chunks(painter.lanes()) {
     pictures = await all_of(
       batch,
@@ -120,6 +129,7 @@ fn encode_loop(encoder: VideoEncoder, method: Method, check: Playback?, scene: S
 
     if check is some(open) { open.keep_up(@chunks) }
     @progress = F64(sent) / F64(frames.size)
+    @time_left = pace.left_at(Clock.monotonic() - start, sent)
     while encoder.encode_queue_size > longest_queue { _ = await encoder.next_dequeue() }
   }
 }

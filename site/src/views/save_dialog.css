@@ -9,6 +9,10 @@ fieldset {
   color: var(--muted-foreground);
 }
 
+.time-left {
+  min-height: 1lh;
+}
+
 progress {
   flex: 1;
   align-self: center;

@@ -1,6 +1,7 @@
 // Asks what to save, and shows how it's going.
 import widgets/dialog
 import ./controls { Choice }
+import ../countdown
 import ../painter { Shot }
 import ../player
 import ../recorder
@@ -38,6 +39,9 @@ pub view SaveDialog() {
         />
       </fieldset>
       <p class="summary">{summary(@format, @shot)}</p>
+      <p class="time-left" role="status">
+        if recorder.time_left is some(left) { {countdown.in_words(left)} }
+      </p>
       if saving.problem is some(problem) { <p class="alert danger" role="alert">{problem}</p> }
       <footer>
         if saving.is_busy and @format == :video {
@@ -54,7 +58,7 @@ fn summary(format: Format, shot: Shot) -> Text {
   size = "{shot.scene.shape.width * shot.zoom} × {shot.scene.shape.height * shot.zoom}"
   match format {
     :video => "A {size} MP4 of one {shot.scene.seconds}-second loop, to play on repeat. "
-      + "It's drawn frame by frame, so a large or long one takes a few minutes."
+      + "It's drawn frame by frame, so a large or long one is slow to make."
     :still => "A {size} PNG picture of the moment that's showing."
   }
 }
