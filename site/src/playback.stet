@@ -9,9 +9,6 @@ const row_spacing = 7
 var drawn = List<Size>()
 var played = List<Size>()
 
-// How many chunks the decoder has been given.
-var fed = 0
-
 pub type Playback { decoder: VideoDecoder, pen: OffscreenCanvasRenderingContext2D }
 
 // The video snaps or fades, or else it can't be played back to find out.
@@ -28,7 +25,6 @@ pub fn open(codec: Str, width: Size, height: Size) -> Playback {
   pen.image_smoothing_enabled = false
   @drawn = []
   @played = []
-  @fed = 0
   listeners = VideoDecoderInit()
   listeners.on_output(frame => {
     on_exit(() => frame.close())
@@ -49,26 +45,24 @@ pub fn Playback.close(self) {
 // Takes note of the loop's next frame, on its way to the encoder.
 pub fn Playback.expect_frame(self, frame: VideoFrame) { playback.drawn.push(measure(frame, @pen)) }
 
-// Plays those of the loop's chunks that are new, and judges the frames that have come out so far.
-pub fn Playback.keep_up(self, chunks: [EncodedVideoChunk]) {
-  for chunk in chunks[playback.fed..] {
+// Plays the loop's next chunks, and judges the frames that have come out so far.
+pub fn Playback.play(self, chunks: [EncodedVideoChunk]) {
+  for chunk in chunks {
     @decoder.decode(chunk) catch _ { fail Uneven {} }
   }
 
-  playback.fed = chunks.size
   if not evenness.is_steady(playback.played)
       or evenness.has_faded(playback.drawn, playback.played) {
     fail Uneven {}
   }
 }
 
-// Plays the rest, and judges the whole loop.
-pub fn Playback.finish(self, chunks: [EncodedVideoChunk]) {
-  @keep_up(chunks)
+// Waits for the last frames, and judges the whole loop.
+pub fn Playback.finish(self) {
   await @decoder.flush() catch _ { fail Uneven {} }
   is_even = evenness.is_seamless(playback.played)
     and not evenness.has_faded(playback.drawn, playback.played)
-  if playback.played.size != chunks.size or not is_even { fail Uneven {} }
+  if playback.played.size != playback.drawn.size or not is_even { fail Uneven {} }
 }
 
 fn measure(frame: VideoFrame, pen: OffscreenCanvasRenderingContext2D) -> Size {

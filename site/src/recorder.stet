@@ -8,8 +8,7 @@ import ./pool/engine
 import ./pool/field { Zoom }
 import ./pool/rhythm { frames_per_second }
 import ./pool/scene { Scene }
-import ./video/h264
-import ./video/mp4 { Sample, Setup, Track }
+import ./reel { Reel }
 
 // H.264 plays nearly everywhere, and its baseline profile keeps the frames in order. VP9 is for a
 // browser or a size that can't have it.
@@ -40,6 +39,8 @@ pub var progress = 0.0
 
 // This is none until the recording that's under way has a pace to go by.
 pub var time_left: Duration? = none
+
+// What the encoder has given back since it was last collected.
 var chunks = List<EncodedVideoChunk>()
 
 // A browser only has WebCodecs on https or localhost, if at all.
@@ -81,13 +82,21 @@ fn record_with(codec: Codec, method: Method, scene: Scene, zoom: Zoom) -> Blob {
   encoder = VideoEncoder(listeners)
   on_exit(() => if encoder.state != :closed { encoder.close() })
   encoder.configure(settings(codec, method, width, height)) catch _ { fail RecordingFailed {} }
-  await encode_loop(encoder, method, check, scene, zoom)
+  var video = Reel(codec == :h264)
+  await encode_loop(encoder, method, check, edit video, scene, zoom)
   await encoder.flush()
+  collect(check, edit video)
 
   // A dropped frame would be a jump in the loop.
-  if @chunks.size != rhythm.frame_count(scene.seconds) { fail RecordingFailed {} }
-  if check is some(open) { await open.finish(@chunks) }
-  assemble(codec, width, height)
+  if video.samples.size != rhythm.frame_count(scene.seconds) { fail RecordingFailed {} }
+  if check is some(open) { await open.finish() }
+  video.file(width, height) else fail RecordingFailed {}
+}
+
+fn collect(check: Playback?, edit video: Reel) {
+  for chunk in @chunks { video.add(chunk) }
+  if check is some(open) { open.play(@chunks) }
+  @chunks = []
 }
 
 fn settings(codec: Codec, method: Method, width: Int, height: Int) -> VideoEncoderConfig {
@@ -109,7 +118,14 @@ fn settings(codec: Codec, method: Method, width: Int, height: Int) -> VideoEncod
 
 fn microseconds(frames: Int) -> Int { frames * 1_000_000 / frames_per_second }
 
-fn encode_loop(encoder: VideoEncoder, method: Method, check: Playback?, scene: Scene, zoom: Zoom) {
+fn encode_loop(
+  encoder: VideoEncoder,
+  method: Method,
+  check: Playback?,
+  edit video: Reel,
+  scene: Scene,
+  zoom: Zoom,
+) {
   frames = rhythm.frames_to_record(scene.seconds, run_up)
   var sent = 0, pace = Countdown(frames.size)
   start = Clock.monotonic()
@@ -127,7 +143,7 @@ fn encode_loop(encoder: VideoEncoder, method: Method, check: Playback?, scene: S
       sent += 1
     }
 
-    if check is some(open) { open.keep_up(@chunks) }
+    collect(check, edit video)
     @progress = F64(sent) / F64(frames.size)
     @time_left = pace.left_at(Clock.monotonic() - start, sent)
     while encoder.encode_queue_size > longest_queue { _ = await encoder.next_dequeue() }
@@ -154,34 +170,4 @@ fn video_frame(planes: [u8], scene: Scene, zoom: Zoom, number: Int) -> VideoFram
     timestamp: microseconds(number),
     duration: microseconds(1),
   )
-}
-
-fn assemble(codec: Codec, width: Size, height: Size) -> Blob {
-  setup: Setup = match codec {
-    :h264 => h264.setup(bytes_of(@chunks[0])) else fail RecordingFailed {}
-    :vp9 => :vp9
-  }
-
-  var samples = List<Sample>(), parts = List<Uint8Array>()
-  for chunk in @chunks {
-    bytes = if codec == :h264 { h264.sample(bytes_of(chunk)) } else { bytes_of(chunk) }
-    samples.push(Sample { size: bytes.size, is_key: chunk.type == :key })
-    parts.push(Uint8Array(bytes))
-  }
-
-  parts.insert(0, Uint8Array(mp4.header(Track {
-    width,
-    height,
-    frames_per_second,
-    setup,
-    samples,
-  })))
-
-  Blob(parts, type: "video/mp4")
-}
-
-fn bytes_of(chunk: EncodedVideoChunk) -> List<u8> {
-  bytes = Uint8Array(chunk.byte_length)
-  chunk.copy_to(bytes)
-  bytes.list()
 }
