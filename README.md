@@ -50,7 +50,7 @@ first as next after the last.
 A recording starts out compact, at up to a quarter of a bit for each pixel, and is played back as it's
 made. If it snaps or its tiles fade, it starts again with every frame stored by itself, so that the
 last is made just as the first is. The bar and the time left start again too. That file is up to four
-times the size, which for the largest is about 900 MB. There are three limits:
+times the size, which for the largest is about 1 GB. There are three limits:
 
 - The very busiest water needs more bits than that, so it's softer than on the page, evenly all round
   the loop. Eight rings of 8 cm at full strength, 300 cm deep, keep about four fifths of their detail

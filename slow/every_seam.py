@@ -1,5 +1,5 @@
 #!/usr/bin/env python3
-"""Looks for a snap in full-length videos and in many drawn pools, which takes about 15 minutes.
+"""Looks for a snap in full-length videos and in many drawn pools, which takes about 20 minutes.
 
 Run `stet build` and then this, from the project's top.
 """
@@ -32,5 +32,5 @@ for preset, seconds in PRESETS.items():
 for seed in range(4, 34):
     with open_browser() as browser:
         page = Page(browser, setup=OUTGROW_H264 if seed % 3 == 1 else "")
-        save_seamless(page, f"pool {seed}", any_pool(seed), "HD" if seed % 4 == 0 else "Small")
-    print(f"pool {seed}: passed", flush=True)
+        video = save_seamless(page, f"pool {seed}", any_pool(seed), "HD" if seed % 4 == 0 else "Small")
+    print(f"pool {seed}: passed, with {len(video.keys)} key frames in {video.size} bytes", flush=True)
