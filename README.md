@@ -56,7 +56,8 @@ times the size, which for the largest is about 1 GB. There are three limits:
   the loop. Eight rings of 8 cm at full strength, 300 cm deep, keep about four fifths of their detail
   in Small.
 - A video follows the water. Fast waves that all fall into step can change the picture's own detail
-  by nearly a tenth in one frame, and the video's by a little more.
+  by about a tenth in one frame, and the video's by a little more. Eight such rings on an exact 40 cm
+  grid gave 8% on the page and 11% in the video.
 - The sizes were measured with Chromium's own encoders. Another browser's may make busy water softer.
 
 ## The rules, and what's proved
@@ -116,7 +117,7 @@ By the scripts in test/, on the built site with real workers:
 
 slow/every_video.py saves a two-second video in every shape and size, and compares five frames of each.
 slow/every_seam.py looks for a snap in the six presets, in Lagoon at 300 cm and in 30 more drawn pools.
-Each takes about twenty minutes, so run them by hand, after `stet build`, when the recorder or a size
+They take ten and twenty minutes, so run them by hand, after `stet build`, when the recorder or a size
 changes.
 
 No test saves a video of over 20 seconds, or uses another player. Some players pause as they start over.
@@ -125,8 +126,9 @@ No test saves a video of over 20 seconds, or uses another player. Some players p
 
 In site/src, pool/ is the rules and the rendering, which runs as Wasm in workers. A frame goes through
 `rhythm`, `surface`, `refraction`, `caustics` and `picture`, in that order. video/ writes MP4 files
-and judges their detail, views/ is the markup, and the files beside them hold the page's state. While the loop plays, it's
-drawn as finely as the device can keep up with, and it sharpens when it's paused.
+and judges their detail, views/ is the markup, and the files beside them hold the page's state.
+While the loop plays, it's drawn as finely as the device can keep up with, and it sharpens when it's
+paused.
 
 The page uses Stet's look, icons, dialog, tabs, toasts, tooltips, a popover, shortcuts and extra/undo.
 It leaves out extra/data_table, since the loop's few rows are drawings with nothing to sort;

@@ -1,5 +1,5 @@
 #!/usr/bin/env python3
-"""Saves and plays a video of every shape at every size, which takes about 20 minutes.
+"""Saves and plays a video of every shape at every size, which takes about ten minutes.
 
 Run `stet build` and then this, from the project's top.
 """
