@@ -28,6 +28,26 @@ tried in Chromium.
 - If the clipboard is refused or missing, as it is on plain http, the link is shown and selected, to
   copy by hand. It stays until it's dismissed.
 
+## Quiet patches
+
+A patch is a rectangle where the floor lies as it does under calm water, for icons or a clock to sit
+on. There can be four. Each is placed in whole percent of the picture, is at least 4% each way, and
+lies wholly in the picture. A pixel is inside if its center is.
+
+- Inside a patch nothing moves. Each pixel is just what it would be with all ripples off. Ripples may
+  lie there, and still send waves beyond it.
+- The nets and the tiles' sway come back across a *soft edge* of 5 to 40 cm, which lies outside the
+  rectangle. A patch doesn't come back at the picture's opposite edge.
+- Patches add no light and take none away.
+- *Darkening* takes a share from the color of the tiles and grout, and fades out across the soft edge.
+  Where patches or their edges overlap, the stronger darkening wins.
+- The chosen patch shows white text's contrast against its brightest pixel in a still of any size, by
+  WCAG 2, rounded down to a tenth. **Make white text readable** sets the least darkening that gives 4.5.
+- Presets and shapes leave patches alone. Links and the remembered pool carry them, and older ones
+  have none.
+- The search judges the light with its patches, so any change to one but its darkening changes the
+  pool. If they cover everything, there's nothing to search.
+
 ## Where the brief was silent
 
 - The *allowed* counts of cycles run from 1 to one and a half for each second of the loop, so that no
