@@ -1,12 +1,20 @@
 import codec
 import json
 import test_tabs { BrowserTab, TestColor, css, open_blank_tab, wait }
+import ./pool/patch { Patches }
 import ./pool/picture
+import ./pool/presets { Preset }
 import ./pool/scene { Scene }
 
 pub fn pool() -> Text { css(".pool canvas") }
 
 pub fn link_to(scene: Scene) -> Text { "/#pool={codec.base64(json.encode(scene))}" }
+
+pub fn lagoon_with(patches: Patches) -> Scene { Scene { ..Preset.lagoon.scene(), patches } }
+
+pub fn remembered(tab: BrowserTab) -> Scene? {
+  json.try_decode<Scene>(try tab.stored(:local, "scene"))
+}
 
 // Opens the page paused at its first frame, as it is for someone who has asked for less motion.
 pub fn open_paused(address: Str = "/", browser: Str = "tab", width: Int = 1280) -> BrowserTab {

@@ -1,6 +1,8 @@
 import test_tabs { css }
 import ./helpers { expect_picture, link_to, open_small }
+import ./pool/patch { Spot }
 import ./pool/presets { Preset }
+import ./pool/scene { Ripple }
 
 with test_tabs
 
@@ -62,4 +64,42 @@ test "a link that's cut short or out of range is refused" {
   tab = open_small(address: "/#pool={code}")
   expect tab.has_text(css(".toast"), "its pool couldn't be opened")
   expect_picture(tab, Preset.lagoon.scene())
+}
+
+test "a link from before there were patches opens with none, even over a pool that has some" {
+  tab = open_small(address: link_to(Scene { patches: [Spot.clock.patch] }))
+  tab.visit("/#pool={codec.base64(`{"ripples":[{"x":300,"y":400}],"depth":45}`)}")
+  expect_picture(tab, Scene { ripples: [Ripple { x: 300, y: 400 }], depth: 45 })
+}
+
+test "a link or a remembered pool is refused if a patch breaks a limit" {
+  broken: List<Text> = [
+    List.filled(5, `{"left":0,"top":0,"width":15,"height":100}`).join(","),
+    `{"left":90,"top":0,"width":20,"height":100}`,
+    `{"left":0,"top":89,"width":100,"height":12}`,
+    `{"left":-1,"top":0,"width":20,"height":20}`,
+    `{"left":0,"top":0,"width":3,"height":20}`,
+    `{"left":0,"top":0,"width":20,"height":3}`,
+    `{"left":0.5,"top":0,"width":20,"height":20}`,
+    `{"left":0,"top":0,"width":20,"height":20,"edge":4}`,
+    `{"left":0,"top":0,"width":20,"height":20,"edge":41}`,
+    `{"left":0,"top":0,"width":20,"height":20,"darkening":-1}`,
+    `{"left":0,"top":0,"width":20,"height":20,"darkening":101}`,
+  ]
+
+  pools = broken.map(patches => `{"patches":[` + patches + "]}")
+  for pool in pools { expect read_scene(codec.base64(pool)) is none }
+  pool = pools[each(0, 1)]
+  tab = open_small()
+  tab.store(:local, "scene", pool)
+  tab.reload()
+  tab.visit("/#pool={codec.base64(pool)}")
+  expect tab.has_text(css(".toast"), "its pool couldn't be opened")
+  expect_picture(tab, Preset.lagoon.scene())
+}
+
+test "patches that are just within the limits are let in" {
+  patch = `{"left":96,"top":96,"width":4,"height":4,"edge":40,"darkening":100}`
+  scene = read_scene(codec.base64(`{"patches":[` + List.filled(4, patch).join(",") + "]}"))
+  expect scene?.patches.size == 4
 }

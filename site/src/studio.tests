@@ -1,7 +1,9 @@
 import json
 import test_tabs { BrowserTab, css }
-import ./helpers { expect_picture, link_to, open_small }
+import ./helpers { expect_picture, lagoon_with, link_to, open_small, remembered }
+import ./pool/patch { Patch }
 import ./pool/presets { Preset }
+import ./pool/scene { Ripple }
 
 with test_tabs
 
@@ -12,6 +14,24 @@ test "a preset replaces the pool but keeps its shape, and can be undone" {
   expect_picture(tab, Scene { ..Preset.raindrops.scene(), shape: :laptop })
   tab.click("Undo")
   expect tab.texts(css(".gallery [aria-pressed=true]")) == ["Lagoon"]
+}
+
+test "a patch outlasts a preset, a change of shape, a reload and a link" {
+  patch = Patch { left: 0, top: 0, width: 15, height: 100, edge: 22, darkening: 35 }
+  expected = Scene { ..Preset.hammam.scene(), shape: :phone, patches: [patch] }
+  tab = open_small(address: link_to(lagoon_with([patch])))
+  for button in ["Hammam", "Tiles and shape", "Phone"] { tab.click(button) }
+  expect tab.texts(css(".gallery [aria-pressed=true]")) == ["Hammam"]
+  tab.reload()
+  tab.click("Copy a link")
+  expect remembered(tab) == expected and (tab.copied() else "").ends_with(link_to(expected))
+}
+
+test "a pool that was remembered before there were patches opens with none" {
+  tab = open_small()
+  tab.store(:local, "scene", `{"ripples":[{"x":300,"y":400}],"depth":45,"glaze":"rose"}`)
+  tab.reload()
+  expect_picture(tab, Scene { ripples: [Ripple { x: 300, y: 400 }], depth: 45, glaze: :rose })
 }
 
 test "the pool is still there after a reload" {

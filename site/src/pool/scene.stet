@@ -1,6 +1,7 @@
 // Everything that someone chooses about a pool. Lengths are in centimeters. Angles are in degrees,
 // and a direction goes clockwise from the top of the picture.
 import json { Json }
+import ./patch { Patches }
 import ./rhythm { LoopSeconds, Tempo }
 
 pub const most_ripples = 8
@@ -68,6 +69,7 @@ pub data Scene {
   shape: Shape = :wide,
   glaze: Glaze = :aqua,
   tile_size: TileSize = :small,
+  patches: Patches = [],
 }
 
 pub Scene is Json

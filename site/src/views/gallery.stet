@@ -8,8 +8,8 @@ import ../studio
 pub view Gallery() {
   <div class="gallery" role="group" aria-label="Pools to start from">
     for preset in Preset.all {
-      // The shape belongs to the person's screen, so a preset leaves it alone.
-      scene = Scene { ..preset.scene(), shape: studio.scene.shape }
+      // The shape and the patches belong to the person's screen, so a preset leaves them alone.
+      scene = Scene { ..preset.scene(), shape: studio.scene.shape, patches: studio.scene.patches }
 
       <button
         class="plain"
