@@ -2,8 +2,10 @@
 // where the ripples squeeze it and dim where they spread it.
 import ./field { Zoom, steps_per_pixel }
 import ./floor { Floor, Span, sunlight }
+import ./footprint
 import ./refraction { Mesh, Shifts }
 import ./scene { Scene }
+import ./stilling { Stilling, still }
 import ./surface
 
 // The wildest water would spread a beam over hundreds of pixels, and take seconds to draw.
@@ -57,7 +59,8 @@ pub fn gather(mesh: Mesh, zoom: Zoom) -> Floor {
   floor
 }
 
-pub data Lighting { mesh: Mesh, floor: Floor }
+// There's no stilling unless there are both ripples and patches.
+pub data Lighting { mesh: Mesh, floor: Floor, stilling: Stilling? = none }
 
 // The light at one frame of the loop. Every picture is painted from this.
 pub fn light(scene: Scene, frame: u16, zoom: Zoom) -> Lighting {
@@ -73,5 +76,9 @@ pub fn light(scene: Scene, frame: u16, zoom: Zoom) -> Lighting {
   }
 
   mesh = refraction.bend(scene, surface.slopes(scene, frame))
-  Lighting { floor: gather(mesh, zoom), mesh }
+  nets = gather(mesh, zoom)
+  if scene.patches.is_empty() or scene.is_calm() { return Lighting { mesh, floor: nets } }
+  stillness = List.filled_by(nets.rows.size, y => footprint.stillness(scene, zoom, y))
+  (stilled, stilling) = still(nets, stillness)
+  Lighting { mesh, floor: stilled, stilling }
 }

@@ -53,7 +53,7 @@ test "the beams light the floor as a great many single rays would" {
     Ripple { x: 30, y: 200, strength: 70 },
     Ripple { x: 600, y: 950, kind: :swell, wavelength: 33, strength: 70 },
   ]
-  Lighting { mesh, floor } = light(Scene { ripples, depth: 150 }, 17, 4)
+  Lighting { mesh, floor, .. } = light(Scene { ripples, depth: 150 }, 17, 4)
 
   // Both are added up in squares of 5 cm, as multiples of the sun's light.
   var beams = List.filled(32 * 18, 0.0), rays = List.filled(32 * 18, 0.0)
@@ -79,5 +79,9 @@ test "the beams light the floor as a great many single rays would" {
 test "no light is made or lost, and calm water lights the floor evenly" (scene: Scene, frame: u16) {
   rows = light(scene, frame, 1).floor.rows
   expect rows.sum(row => row.sum()) == scene.shape.width * scene.shape.height * sunlight
-  expect rows.all(row => row.all(level => level == sunlight)) == scene.is_calm()
+  is_even = rows.all(row => row.all(level => level == sunlight))
+  bare = light(Scene { ..scene, patches: [] }, frame, 1).floor.rows
+  expect bare.sum(row => row.sum()) == scene.shape.width * scene.shape.height * sunlight
+  expect bare.all(row => row.all(level => level == sunlight)) == scene.is_calm()
+  if scene.is_calm() { expect is_even }
 }

@@ -57,7 +57,7 @@ inline fn Span.overlap(self, pixel: Int) -> Int {
   min(@end, (pixel + 1) * steps_per_pixel) - max(@start, pixel * steps_per_pixel)
 }
 
-inline fn Floor.add(edit self, x: Int, y: Int, light: Int) {
+pub inline fn Floor.add(edit self, x: Int, y: Int, light: Int) {
   require 0 <= x < @width, 0 <= y < @rows.size
   proved require @rows[y][x] + light >= 0
   claim @total() == old @total() + light

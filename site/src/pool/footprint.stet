@@ -1,0 +1,57 @@
+// Where the patches lie among a picture's pixels, and how strongly they act on each one.
+import ./field { Zoom }
+import ./patch { Patch }
+import ./scene { Scene }
+
+// How much of something a patch takes away, from none of it to the `whole`.
+pub const whole = 1 << 15
+pub type Share = u16 where it <= whole
+
+// A stretch of one axis, in hundredths of a pixel, which makes every whole percent exact.
+pub data Extent { start: Int, end: Int }
+
+fn Extent.new(start_percent: Int, length_percent: Int, pixels: Int) -> Extent {
+  Extent { start: start_percent * pixels, end: (start_percent + length_percent) * pixels }
+}
+
+// How far outside it the pixel's center is. This doesn't go round the picture's edges.
+pub inline fn Extent.gap(self, pixel: Int) -> Int {
+  center = 100 * pixel + 50
+  max(0, max(@start - center, center - @end))
+}
+
+// `edge` is in hundredths of a pixel too.
+pub data Footprint { across: Extent, down: Extent, edge: Int }
+
+pub fn Footprint.new(patch: Patch, scene: Scene, zoom: Zoom) -> Footprint {
+  Footprint {
+    across: Extent(patch.left, patch.width, scene.shape.width * zoom),
+    down: Extent(patch.top, patch.height, scene.shape.height * zoom),
+    edge: 100 * patch.edge * zoom,
+  }
+}
+
+// What's left of a share at these gaps from the rectangle. The curve is level at both ends of the
+// soft edge, so neither shows as a line.
+pub inline fn Footprint.fade(self, share: Share, across: Int, down: Int) -> Share {
+  if across == 0 and down == 0 { return share }
+  if across >= @edge or down >= @edge { return 0 }
+  near = max(0.0, 1.0 - F64(across * across + down * down).sqrt() / F64(@edge))
+  u16((near * near * (3.0 - 2.0 * near) * F64(share)).to_int_clamped(0, whole))
+}
+
+// Raises each pixel of row `y` to what's left of the share there, unless it has more already.
+fn Footprint.press(self, share: Share, y: Int, edit row: [Share]) {
+  down = @down.gap(y)
+  if share == 0 or down >= @edge { return }
+  for x in 0..row.size {
+    row[x] = max(row[x], @fade(share, @across.gap(x), down))
+  }
+}
+
+// How much of the water's movement is taken from each pixel of row `y`.
+pub fn stillness(scene: Scene, zoom: Zoom, y: Int) -> List<Share> {
+  var row = List<Share>.filled(scene.shape.width * zoom, 0)
+  for patch in scene.patches { Footprint(patch, scene, zoom).press(whole, y, edit row) }
+  row
+}
