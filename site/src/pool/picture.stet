@@ -2,7 +2,7 @@
 import ./caustics { Lighting }
 import ./color { Color, expose }
 import ./field { Zoom, steps_per_pixel }
-import ./floor { Floor, sunlight, suns, wrap }
+import ./floor { Floor, sunlight, suns }
 import ./refraction
 import ./scene { Scene }
 import ./surface
@@ -113,13 +113,12 @@ fn paint(scene: Scene, lighting: Lighting, zoom: Zoom) -> List<u8> {
   for y, greens in rows {
     invariant if is_calm { is_evenly_lit(pixels, y * width, width, scene, tiling) }
 
-    reds = rows[wrap(y + below, rows.size)]
-    blues = rows[wrap(y - below, rows.size)]
-    shifts = lighting.mesh.row(y, zoom)
+    (reds, blues) = (lighting.fringe(y, right, below), lighting.fringe(y, -right, -below))
+    shifts = lighting.sway(y, zoom)
     for x, green in greens {
       invariant if is_calm { is_evenly_lit(pixels, y * width + x, width, scene, tiling) }
 
-      (red, blue) = (reds[wrap(x + right, width)], blues[wrap(x - right, width)])
+      (red, blue) = (reds[x], blues[x])
       direct = sun.filtered_by(Color { red: suns(red), green: suns(green), blue: suns(blue) })
       tile = tiling.color_at(
         x * steps_per_pixel + shifts.across[x] / sway_divisor,

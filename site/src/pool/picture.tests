@@ -1,3 +1,5 @@
+import ./patch { Patch, Spot }
+import ./patch_model { is_inside }
 import ./presets { Preset }
 import ./scene { Kind, Ripple, Shape }
 
@@ -120,4 +122,79 @@ test "the steepest water can be drawn" {
   ripples = List.filled(8, Ripple { x: 1000, y: 0, kind, wavelength, reach, strength: 100 })
   meter = render(Scene { ripples, depth: 300, sun_height: 30 }, 0, each(1, 8)).meter
   expect meter.darkest < meter.average < meter.brightest
+}
+
+fn with_ripples_off(scene: Scene) -> Scene {
+  Scene { ..scene, ripples: scene.ripples.map(ripple => Ripple { ..ripple, is_on: false }) }
+}
+
+fn expect_still_patches(scene: Scene, frame: u16, zoom: Zoom) {
+  (picture, calm) = (render(scene, frame, zoom), render(with_ripples_off(scene), 0, zoom))
+  for at in 0..picture.width * picture.height {
+    (x, y) = (at % picture.width, at / picture.width)
+    if scene.patches.any(patch => is_inside(patch, scene.shape, zoom, x, y)) {
+      expect picture.pixels[at * 4..][..4] == calm.pixels[at * 4..][..4]
+    }
+  }
+}
+
+test "inside a patch, every pixel is as it is with all ripples off" (scene: Scene, frame: u16) {
+  set_time_limit(120s)
+  expect_still_patches(scene, frame, 1)
+}
+
+// Fringes are at their widest in deep water under a low sun.
+fn wildest(shape: Shape, patches: [Patch]) -> Scene {
+  ripples = List.filled_by(8, at => Ripple {
+    x: (500 + 370 * at) % 1000,
+    y: (200 + 130 * at) % 1000,
+    wavelength: 8,
+    strength: 100,
+    reach: 160,
+  })
+
+  Scene { ripples, depth: 300, sun_height: 30, shape, patches }
+}
+
+test "no stray line or fringe gets into a patch in the wildest water" {
+  set_time_limit(120s)
+  expect_still_patches(wildest(:phone, [Patch { ..Spot.clock.patch, edge: 5 }]), 77, 4)
+}
+
+// The mean difference in one color, in levels, over some columns of two pictures.
+fn distance(one: Picture, other: Picture, channel: Int, from: Int, to: Int) -> F64 {
+  var total = 0
+  for y in 0..one.height {
+    for at in y * one.width + from..y * one.width + to {
+      total += (Int(one.pixels[at * 4 + channel]) - Int(other.pixels[at * 4 + channel])).abs()
+    }
+  }
+
+  F64(total) / F64((to - from) * one.height)
+}
+
+test "past a patch's soft edge the picture is as it was, right up to the opposite edge" {
+  set_time_limit(120s)
+  bare = each(Preset.lagoon.scene(), Scene { ..wildest(:wide, []), sun_direction: 90 })
+  plain = render(bare, 150, 4)
+  patched = render(Scene { ..bare, patches: [Spot.icons.patch] }, 150, 4)
+  for channel in 0..3 {
+    for first in [156, 620, 639] { expect distance(plain, patched, channel, first, 640) < 1.0 }
+  }
+}
+
+test "neither sway nor fringes start with a jump at a patch's border" {
+  set_time_limit(120s)
+  scene = Scene { ..wildest(:wide, [Patch { ..Spot.icons.patch, edge: 5 }]), sun_direction: 90 }
+  (picture, calm) = (render(scene, 9, 6), render(with_ripples_off(scene), 0, 6))
+  for channel in 0..3 {
+    expect distance(picture, calm, channel, 144, 145) < 0.2
+    expect distance(picture, calm, channel, 173, 174) > 5.0
+  }
+}
+
+test "under a patch that covers the picture, every frame is the same" {
+  patch = Patch { left: 0, top: 0, width: 100, height: 100 }
+  scene = Scene { ..Preset.lagoon.scene(), patches: [patch] }
+  expect render(scene, each(0, 100), 2) == render(with_ripples_off(scene), 0, 2)
 }
