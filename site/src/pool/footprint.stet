@@ -1,6 +1,7 @@
 // Where the patches lie among a picture's pixels, and how strongly they act on each one.
+import ./color { Color }
 import ./field { Zoom }
-import ./patch { Patch }
+import ./patch { Darkening, Patch }
 import ./scene { Scene }
 
 // How much of something a patch takes away, from none of it to the `whole`.
@@ -44,9 +45,7 @@ pub inline fn Footprint.fade(self, share: Share, across: Int, down: Int) -> Shar
 fn Footprint.press(self, share: Share, y: Int, edit row: [Share]) {
   down = @down.gap(y)
   if share == 0 or down >= @edge { return }
-  for x in 0..row.size {
-    row[x] = max(row[x], @fade(share, @across.gap(x), down))
-  }
+  for x in 0..row.size { row[x] = max(row[x], @fade(share, @across.gap(x), down)) }
 }
 
 // How much of the water's movement is taken from each pixel of row `y`.
@@ -54,4 +53,20 @@ pub fn stillness(scene: Scene, zoom: Zoom, y: Int) -> List<Share> {
   var row = List<Share>.filled(scene.shape.width * zoom, 0)
   for patch in scene.patches { Footprint(patch, scene, zoom).press(whole, y, edit row) }
   row
+}
+
+// How much of the floor's color is taken from each pixel of row `y`.
+pub fn darkness(scene: Scene, zoom: Zoom, y: Int) -> List<Share> {
+  var row = List<Share>.filled(scene.shape.width * zoom, 0)
+  for patch in scene.patches {
+    Footprint(patch, scene, zoom).press(share_of(patch.darkening), y, edit row)
+  }
+
+  row
+}
+
+pub fn share_of(darkening: Darkening) -> Share { u16(whole * darkening / 100) }
+
+pub inline fn darkened(color: Color, share: Share) -> Color {
+  color * (1.0 - F64(share) / F64(whole))
 }

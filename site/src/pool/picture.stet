@@ -3,6 +3,7 @@ import ./caustics { Lighting }
 import ./color { Color, expose }
 import ./field { Zoom, steps_per_pixel }
 import ./floor { Floor, sunlight, suns }
+import ./footprint { darkened }
 import ./refraction
 import ./scene { Scene }
 import ./surface
@@ -115,15 +116,17 @@ fn paint(scene: Scene, lighting: Lighting, zoom: Zoom) -> List<u8> {
 
     (reds, blues) = (lighting.fringe(y, right, below), lighting.fringe(y, -right, -below))
     shifts = lighting.sway(y, zoom)
+    darkness = footprint.darkness(scene, zoom, y)
     for x, green in greens {
       invariant if is_calm { is_evenly_lit(pixels, y * width + x, width, scene, tiling) }
 
       (red, blue) = (reds[x], blues[x])
       direct = sun.filtered_by(Color { red: suns(red), green: suns(green), blue: suns(blue) })
-      tile = tiling.color_at(
+      glaze = tiling.color_at(
         x * steps_per_pixel + shifts.across[x] / sway_divisor,
         y * steps_per_pixel + shifts.down[x] / sway_divisor,
       )
+      tile = darkened(glaze, darkness[x])
 
       // Under calm water each color gets exactly one sun, and the tiles don't sway.
       prove if is_calm {

@@ -45,9 +45,10 @@ test "the picture is bright just where the light gathers" {
 fn expect_even_light(scene: Scene, frame: u16, zoom: Zoom) {
   (picture, tiling) = (render(scene, frame, zoom), Tiling(scene, zoom))
   var shown = Map<(Int, u64), u8>()
+  darkness = List.filled_by(picture.height, y => footprint.darkness(scene, zoom, y))
   for at in 0..picture.width * picture.height {
     (x, y) = (at % picture.width, at / picture.width)
-    tile = tiling.color_at(x * steps_per_pixel, y * steps_per_pixel)
+    tile = darkened(tiling.color_at(x * steps_per_pixel, y * steps_per_pixel), darkness[y][x])
     for channel, level in [tile.red, tile.green, tile.blue] {
       byte = picture.pixels[at * 4 + channel]
       first = shown.get_or_insert((channel, level.bits()), byte)
@@ -197,4 +198,26 @@ test "under a patch that covers the picture, every frame is the same" {
   patch = Patch { left: 0, top: 0, width: 100, height: 100 }
   scene = Scene { ..Preset.lagoon.scene(), patches: [patch] }
   expect render(scene, each(0, 100), 2) == render(with_ripples_off(scene), 0, 2)
+}
+
+test "the corner that two patches share is as dark as the darker one makes it" {
+  icons = Patch { ..Spot.icons.patch, darkening: 30 }
+  dock = Patch { ..Spot.dock.patch, darkening: 60 }
+  corners = [[dock][..], [icons, dock], [dock, icons], [icons]].map(patches => {
+    pixels = render(Scene { ..Preset.lagoon.scene(), patches }, 50, 2).pixels
+    List.filled_by(22, row => pixels[(158 + row) * 320 * 4..][..48 * 4].list())
+  })
+
+  expect corners[1] == corners[0] and corners[2] == corners[0] and corners[3] != corners[0]
+}
+
+test "darkening leaves the light alone, and at its fullest leaves only the glaze's glint" {
+  bright = render(Scene { ..Preset.lagoon.scene(), patches: [Spot.icons.patch] }, 9, 2)
+  patch = Patch { ..Spot.icons.patch, darkening: 100 }
+  dark = render(Scene { ..Preset.lagoon.scene(), patches: [patch] }, 9, 2)
+  expect dark.meter == bright.meter
+
+  // In calm light 140 cm down, the glint comes to 0.0134, 0.0165 and 0.0153.
+  for x in 0..48 { expect dark.pixels[x * 4..][..3] == [36, 39, 38] }
+  for channel in 0..3 { expect distance(bright, dark, channel, 78, 320) == 0.0 }
 }
