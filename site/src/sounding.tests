@@ -1,6 +1,7 @@
 import test_tabs { BrowserTab, becomes_true, css }
-import ./helpers { expect_picture, open_small }
+import ./helpers { expect_picture, lagoon_with, link_to, open_small }
 import ./pool/focus
+import ./pool/patch { Patch }
 import ./pool/presets { Preset }
 
 with test_tabs
@@ -81,6 +82,12 @@ test "calm water has no lines to sharpen" {
   tab = open_small()
   for _ in 0..4 { tab.click("Remove") }
   expect tab.is_disabled(button)
+}
+
+test "nor has a pool that's covered by a patch" {
+  width = each(99, 100)
+  tab = open_small(address: link_to(lagoon_with([Patch { left: 0, top: 0, width, height: 100 }])))
+  expect tab.is_disabled(button) == (width == 100)
 }
 
 test "playing, searching and editing all at once end in the right picture" {

@@ -1,6 +1,7 @@
 // Judges how sharp the lines are, and picks the depth at which they're sharpest.
 import ./caustics
 import ./floor { Floor, sunlight, suns, wrap }
+import ./patch { Patch, cover_everything }
 import ./rhythm
 import ./scene { Depth, Scene }
 
@@ -26,8 +27,17 @@ pub fn all_depths() -> List<Depth> {
 pub fn try_depth(scene: Scene, depth: Depth) -> Trial {
   claim result.depth == depth
 
-  // Every pool is judged on the same tiles, so the choice of them can't affect a score.
-  Trial { depth, sharpness: score(Scene { ..scene, depth, glaze: :aqua, tile_size: :small }) }
+  Trial { depth, sharpness: score(as_judged(scene, depth)) }
+}
+
+// Every pool is judged on the same tiles, so the choice of them can't affect a score.
+fn as_judged(scene: Scene, depth: Depth) -> Scene {
+  patches = scene.patches.map(patch => Patch { ..patch, darkening: 0 })
+  Scene { ..scene, depth, glaze: :aqua, tile_size: :small, patches }
+}
+
+pub fn has_lines(scene: Scene) -> Bool {
+  not scene.is_calm() and not cover_everything(scene.patches)
 }
 
 // How many evenly spaced moments of the loop to judge. If that shared a factor with a wave's count
@@ -88,7 +98,7 @@ pub fn sharpest(trials: [Trial]) -> Trial? {
 
 // Whether two scenes differ only in what has no bearing on the sharpest depth.
 pub fn are_alike(scene: Scene, other: Scene) -> Bool {
-  scene == Scene { ..other, depth: scene.depth, glaze: scene.glaze, tile_size: scene.tile_size }
+  as_judged(scene, scene.depth) == as_judged(other, scene.depth)
 }
 
 // A search's scores are kept for any scene that's alike, and a new search would give the same ones.

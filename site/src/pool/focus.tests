@@ -1,4 +1,5 @@
 import ./floor { Span }
+import ./patch { Spot }
 import ./rhythm { LoopSeconds, Tempo }
 import ./scene { Ripple, Strength }
 
@@ -92,6 +93,40 @@ test "a search still holds after a change of depth or tiles, and after no other"
     expect not are_alike(scene, changed)
     expect try_depth(scene, 100) != try_depth(changed, 100)
   }
+}
+
+test "a search still holds after a patch is darkened, and after no other change to one" {
+  patch = Spot.clock.patch
+  scene = Scene { ripples: [Ripple { x: 400, y: 300 }], patches: [patch] }
+  expect are_alike(scene, Scene { ..scene, patches: [Patch { ..patch, darkening: 70 }] })
+  changes: List<List<Patch>> = [
+    [],
+    [patch, Spot.dock.patch],
+    [Patch { ..patch, left: 21 }],
+    [Patch { ..patch, top: 11 }],
+    [Patch { ..patch, width: 61 }],
+    [Patch { ..patch, height: 21 }],
+    [Patch { ..patch, edge: 16 }],
+  ]
+
+  for patches in changes {
+    expect not are_alike(scene, Scene { ..scene, patches })
+    expect try_depth(scene, 100) != try_depth(Scene { ..scene, patches }, 100)
+  }
+}
+
+test "patches that cover everything between them leave no lines, and the least gap leaves some" {
+  (width, height) = each((60, 50), (59, 50), (60, 49))
+  patches: List<Patch> = [
+    Patch { left: 0, top: 0, width: 100, height: 50 },
+    Patch { left: 0, top: 40, width: 40, height: 60 },
+    Patch { left: 40, top: 50, width, height },
+  ]
+
+  scene = Scene { ripples: [Ripple { x: 400, y: 300 }], patches }
+  expect has_lines(scene) == ((width, height) != (60, 50))
+  expect caustics.light(scene, 0, 3).floor.rows.any(row => row.any(light => light != sunlight))
+    == has_lines(scene)
 }
 
 test "a tie goes to the shallower pool" {

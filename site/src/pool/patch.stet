@@ -33,3 +33,18 @@ pub table Spot | label: Str | patch: Patch {
   clock        | "Clock"    | Patch { left: 20, top: 10, width: 60, height: 20 }
   dock         | "Dock"     | Patch { left: 0, top: 88, width: 100, height: 12 }
 }
+
+// Whether the patch has the square that's one percent each way, and starts at this corner.
+fn Patch.has_square(self, x: Int, y: Int) -> Bool {
+  @left <= x < @left + @width and @top <= y < @top + @height
+}
+
+pub fn cover_everything(patches: [Patch]) -> Bool {
+  for y in 0..100 {
+    for x in 0..100 {
+      if not patches.any(patch => patch.has_square(x, y)) { return false }
+    }
+  }
+
+  true
+}

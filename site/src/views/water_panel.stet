@@ -37,7 +37,7 @@ pub view WaterPanel() {
     />
     <SharpnessChart/>
     <button
-      disabled={scene.is_calm()}
+      disabled={not focus.has_lines(scene)}
       aria-busy={sounding.search.running}
       on.click={sounding.search()}
     >
