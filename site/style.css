@@ -87,6 +87,32 @@ aside > section + section {
   font-size: 1rem;
 }
 
+/* A row of round buttons, to choose a ripple or a patch by. */
+.numbers {
+  display: flex;
+  flex-wrap: wrap;
+  align-items: center;
+  gap: 0.25rem;
+  margin-bottom: 0.375rem;
+}
+
+.numbers .end {
+  margin-inline-start: auto;
+}
+
+.pick {
+  width: 1.85rem;
+  height: 1.85rem;
+  min-height: 0;
+  padding: 0;
+  border-radius: 50%;
+}
+
+.pick[aria-pressed="true"] {
+  background: var(--sun);
+  color: #2a1e00;
+}
+
 .hint {
   margin: 0;
   color: var(--muted-foreground);

@@ -31,6 +31,16 @@ pub fn open_small(address: Str = "/", browser: Str = "tab") -> BrowserTab {
   open_paused(address: address, browser: browser, width: 352)
 }
 
+// Opens Lagoon with these patches, ready to work on them.
+pub fn open_patches(patches: Patches, width: Int = 352) -> BrowserTab {
+  tab = open_paused(address: link_to(lagoon_with(patches)), width: width)
+  tab.click("Patches")
+  tab
+}
+
+// The chosen patch's left, top, width, height, soft edge and darkening.
+pub fn figures(tab: BrowserTab) -> Text { tab.texts(css("[role=tabpanel] .shown")).join(" ") }
+
 // Expects that a tab from `open_small` is showing this scene.
 pub fn expect_picture(tab: BrowserTab, scene: Scene, frame: u16 = 0) {
   expected = picture.render(scene, frame, 2)

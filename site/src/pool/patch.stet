@@ -48,3 +48,67 @@ pub fn cover_everything(patches: [Patch]) -> Bool {
 
   true
 }
+
+// Which of a patch's two sides along one axis go with a handle.
+pub type Sides = neither | first | last | both
+
+pub table Handle | across: Sides | down: Sides {
+  body           | :both         | :both
+  north          | :neither      | :first
+  south          | :neither      | :last
+  west           | :first        | :neither
+  east           | :last         | :neither
+  northwest      | :first        | :first
+  northeast      | :last         | :first
+  southwest      | :first        | :last
+  southeast      | :last         | :last
+}
+
+// Moves or resizes the patch by this many percent, or as far as the limits allow.
+pub fn Patch.pulled(self, handle: Handle, right: Int, down: Int) -> Patch {
+  claim result.edge == @edge and result.darkening == @darkening
+  claim is_pulled(handle.across, right, (@left, @width), (result.left, result.width))
+  claim is_pulled(handle.down, down, (@top, @height), (result.top, result.height))
+
+  (left, width) = pull(handle.across, right, @left, @width)
+  (top, height) = pull(handle.down, down, @top, @height)
+  Patch { ..self, left, top, width, height }
+}
+
+fn pull(sides: Sides, distance: Int, start: Start, length: Length) -> (Start, Length) {
+  (room_before, room_after, spare) = (start, 100 - start - length, length - shortest_side)
+  match sides {
+    :neither => (start, length)
+    :first => {
+      moved = distance.clamp(-room_before, spare)
+      (start + moved, length - moved)
+    }
+    :last => (start, length + distance.clamp(-spare, room_after))
+    :both => (start + distance.clamp(-room_before, room_after), length)
+  }
+}
+
+// Whether a start and a length went toward where they were pulled, and stopped short only if one
+// more percent would have broken a limit.
+spec fn is_pulled(sides: Sides, distance: Int, from: (Int, Int), to: (Int, Int)) -> Bool {
+  gone = match sides {
+    :neither => distance
+    :first | :both => to.0 - from.0
+    :last => to.1 - from.1
+  }
+
+  to == shifted(sides, gone, from)
+    and min(0, distance) <= gone <= max(0, distance)
+    and (gone == distance or not fits(shifted(sides, gone + distance.clamp(-1, 1), from)))
+}
+
+spec fn shifted(sides: Sides, distance: Int, from: (Int, Int)) -> (Int, Int) {
+  match sides {
+    :neither => from
+    :first => (from.0 + distance, from.1 - distance)
+    :last => (from.0, from.1 + distance)
+    :both => (from.0 + distance, from.1)
+  }
+}
+
+spec fn fits(side: (Int, Int)) -> Bool { side.0 >= 0 and side.1 >= 4 and side.0 + side.1 <= 100 }

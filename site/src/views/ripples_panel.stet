@@ -8,9 +8,10 @@ import ../sources { adjust_chosen, change_chosen }
 import ../studio
 
 pub view RipplesPanel() {
-  <div class="ripples">
+  <div class="numbers">
     for index, ripple in studio.scene.ripples key index {
       <button
+        class="pick"
         class.off={not ripple.is_on}
         aria-label="Ripple {index + 1}"
         aria-pressed={index == sources.chosen}
@@ -20,7 +21,7 @@ pub view RipplesPanel() {
       </button>
     }
     <button
-      class="add"
+      class="pick end"
       aria-label="Add a ripple"
       data-tip="Add a ripple"
       disabled={sources.is_full}

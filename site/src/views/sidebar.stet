@@ -2,6 +2,7 @@
 import widgets/tabs
 import ./floor_panel { FloorPanel }
 import ./loop_panel { LoopPanel }
+import ./patches_panel { PatchesPanel }
 import ./ripples_panel { RipplesPanel }
 import ./water_panel { WaterPanel }
 import ../sources
@@ -10,15 +11,18 @@ table Topic | label: Str {
   ripples   | "Ripples"
   timing    | "Loop"
   floor     | "Tiles and shape"
+  patches   | "Patches"
 }
 
-pub view Sidebar() {
-  var topic = Topic.ripples
+var topic = Topic.ripples
+pub live is_on_patches = @topic == :patches
 
+pub view Sidebar() {
   task show_chosen_ripple {
     restart on sources.chosen
 
-    @topic = :ripples
+    // Among the patches nobody can choose a ripple, though a preset or Undo may change which it is.
+    if not @is_on_patches { @topic = :ripples }
   }
 
   <aside aria-label="Settings">
@@ -38,6 +42,7 @@ pub view Sidebar() {
           :ripples => <RipplesPanel/>
           :timing => <LoopPanel/>
           :floor => <FloorPanel/>
+          :patches => <PatchesPanel/>
         }
       </tabs.Panel>
     </section>

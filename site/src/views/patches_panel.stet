@@ -1,0 +1,99 @@
+// The list of quiet patches, and the settings of the one that's chosen.
+import icons { Icon }
+import ./controls { Slider }
+import ../placing { adjust_chosen }
+import ../pool/patch { Patch, Spot, most_patches, shortest_side }
+import ../studio
+
+pub view PatchesPanel() {
+  <div class="spots">
+    for spot in Spot.all {
+      <button
+        class="small"
+        aria-label="Add {spot.label}"
+        disabled={placing.is_full}
+        on.click={placing.add(spot)}
+      >
+        <Icon name={icons.plus}/>{spot.label}
+      </button>
+    }
+  </div>
+  if placing.is_full {
+    <p class="hint" role="status">
+      "A picture holds {most_patches} patches. Remove one to add another."
+    </p>
+  }
+  if studio.scene.patches.get(placing.chosen) is some(patch) {
+    <div class="numbers">
+      for index in 0..studio.scene.patches.size {
+        <button
+          class="pick"
+          aria-label="Patch {index + 1}"
+          aria-pressed={index == placing.chosen}
+          on.click={placing.choose(index)}
+        >
+          "{index + 1}"
+        </button>
+      }
+      <button class="ghost small end" on.click={placing.remove_chosen()}>
+        <Icon name={icons.trash_2}/>"Remove"
+      </button>
+    </div>
+    <Settings patch={patch}/>
+  } else {
+    <p class="hint">"A quiet patch keeps the floor calm behind your icons, clock or dock."</p>
+  }
+}
+
+view Settings(patch: Patch) {
+  <Percent
+    label="Left"
+    amount={patch.left}
+    most={100 - patch.width}
+    on.slide={adjust_chosen(it => it = it.pulled(:body, value - it.left, 0))}
+  />
+  <Percent
+    label="Top"
+    amount={patch.top}
+    most={100 - patch.height}
+    on.slide={adjust_chosen(it => it = it.pulled(:body, 0, value - it.top))}
+  />
+  <Percent
+    label="Width"
+    amount={patch.width}
+    least={shortest_side}
+    most={100 - patch.left}
+    on.slide={adjust_chosen(it => it = it.pulled(:east, value - it.width, 0))}
+  />
+  <Percent
+    label="Height"
+    amount={patch.height}
+    least={shortest_side}
+    most={100 - patch.top}
+    on.slide={adjust_chosen(it => it = it.pulled(:south, 0, value - it.height))}
+  />
+  <Slider
+    label="Soft edge"
+    shown="{patch.edge} cm"
+    amount={patch.edge}
+    least={5}
+    most={40}
+    on.slide={adjust_chosen(it => it.edge = value)}
+  />
+  <Percent
+    label="Darkening"
+    amount={patch.darkening}
+    on.slide={adjust_chosen(it => it.darkening = value)}
+  />
+}
+
+view Percent(label: Str, amount: Int, least: Int = 0, most: Int = 100, on.slide: Int) {
+  <Slider
+    label={label}
+    shown="{amount}%"
+    amount={amount}
+    least={least}
+    most={most}
+    on.slide={on.slide(value)}
+  />
+}

@@ -1,0 +1,86 @@
+import test_tabs { BrowserTab, becomes_true, css }
+import ../helpers { expect_picture, figures, lagoon_with, open_patches, remembered }
+
+with test_tabs
+
+test "each spot adds its own patch, and a fifth is refused with a reason" {
+  reason = "A picture holds 4 patches. Remove one to add another."
+  tab = open_patches([])
+  for (button, expected) in [
+    ("Add Icons", "0% 0% 15% 100% 15 cm 0%"),
+    ("Add Clock", "20% 10% 60% 20% 15 cm 0%"),
+    ("Add Dock", "0% 88% 100% 12% 15 cm 0%"),
+    ("Add Clock", "20% 10% 60% 20% 15 cm 0%"),
+  ] {
+    expect not tab.is_visible(reason)
+    tab.click(button)
+    expect figures(tab) == expected
+  }
+
+  expect tab.is_visible(reason) and Spot.all.all(spot => tab.is_disabled("Add {spot.label}"))
+  tab.click("Patch 2")
+  tab.click("Remove")
+  expect not tab.is_visible(reason)
+  expect_picture(tab, lagoon_with([Spot.icons.patch, Spot.dock.patch, Spot.clock.patch]))
+}
+
+test "the sliders change the chosen patch alone, and each slide is one step to undo" {
+  tab = open_patches([Spot.icons.patch, Spot.clock.patch])
+  tab.click("Patch 2")
+  slides = [
+    ("Left", "33"), ("Top", "41"), ("Width", "27"), ("Height", "18"), ("Soft edge", "31"),
+    ("Darkening", "64"),
+  ]
+
+  for (slider, amount) in slides { tab.type(slider, amount) }
+  expect figures(tab) == "33% 41% 27% 18% 31 cm 64%"
+  changed = Patch { left: 33, top: 41, width: 27, height: 18, edge: 31, darkening: 64 }
+  expect_picture(tab, lagoon_with([Spot.icons.patch, changed]))
+  for _ in 0..5 { tab.click("Undo") }
+  expect figures(tab) == "33% 10% 60% 20% 15 cm 0%"
+  expect tab.value("Left") == "33" and tab.value("Width") == "60"
+}
+
+test "each slider stops at the limits" {
+  tab = open_patches([Spot.clock.patch])
+  for (slider, most, least) in [
+    ("Width", 80, 4), ("Height", 90, 4), ("Left", 96, 0), ("Top", 96, 0), ("Soft edge", 40, 5),
+    ("Darkening", 100, 0),
+  ] {
+    tab.press_in(slider, "end")
+    expect tab.value(slider) == "{most}"
+    tab.press("home")
+    expect tab.value(slider) == "{least}"
+  }
+
+  expect remembered(tab) == lagoon_with([Patch { left: 0, top: 0, width: 4, height: 4, edge: 5 }])
+}
+
+test "the sliders follow the chosen patch, though their ranges change with it" {
+  corner = Patch { left: 96, top: 90, width: 4, height: 10 }
+  tab = open_patches([Patch { left: 0, top: 0, width: 100, height: 100 }, corner])
+  for (number, expected) in [(2, "96 90 4 10"), (1, "0 0 100 100")] {
+    tab.click("Patch {number}")
+    expect ["Left", "Top", "Width", "Height"].map(slider => tab.value(slider)).join(" ") == expected
+  }
+}
+
+test "the search's answer outlasts darkening a patch, but not widening it" {
+  set_time_limit(120s)
+  tab = open_patches([Spot.icons.patch])
+  tab.click("Find the sharpest depth")
+  expect becomes_true(5s, () => tab.count(css(".peak")) == 1)
+  answer = tab.texts(css(".peak"))
+  tab.type("Darkening", "50")
+  expect tab.texts(css(".peak")) == answer
+  tab.type("Width", "16")
+  expect tab.count(css(".peak")) == 0
+  tab.click("Undo")
+  expect figures(tab) == "0% 0% 15% 100% 15 cm 50%" and tab.texts(css(".peak")) == answer
+}
+
+test "a preset with fewer ripples leaves the patches' panel open" {
+  tab = open_patches([Spot.icons.patch])
+  for button in ["Ripples", "Ripple 4", "Patches", "Hammam"] { tab.click(button) }
+  expect figures(tab) == "0% 0% 15% 100% 15 cm 0%"
+}
