@@ -5,7 +5,6 @@ import ./painter
 import ./pool/engine
 import ./pool/focus { Trial }
 import ./pool/scene { Scene }
-import ./sources
 import ./studio
 
 var sounded = Scene {}
@@ -23,9 +22,7 @@ pub action search() {
   sharpest = @best else return
 
   // Someone who has moved the slider meanwhile has the last word.
-  if studio.scene.depth == scene.depth {
-    sources.change_under_grip(it => it.depth = sharpest.depth)
-  }
+  if studio.scene.depth == scene.depth { studio.change_beneath(it => it.depth = sharpest.depth) }
 }
 
 fn try_every_depth(scene: Scene) {

@@ -1,23 +1,11 @@
 // Adding, choosing, moving and removing the sources of ripples.
 import widgets/toasts
-import ./pool/scene { Place, Ripple, Scene, most_ripples }
-import ./pool/vector { Vector }
+import ./grip { Grip, take_hold }
+import ./pool/scene { Place, Ripple, most_ripples }
 import ./studio
 
-// A press that strays less than this many pixels is only a click.
-const drag_threshold = 4.0
-
-// A ripple that a pointer is holding, with where the two of them were when it was pressed.
-data Grip {
-  pointer: Int,
-  gesture: Int,
-  pressed_at: Vector,
-  ripple: Ripple,
-  has_moved: Bool = false,
-}
-
 var last_chosen = 0
-var grip: Grip? = none
+var hold: Grip<Ripple>? = none
 
 // The chosen ripple's position in the scene. It's 0 if there are none.
 pub live chosen = max(0, min(@last_chosen, studio.scene.ripples.size - 1))
@@ -72,45 +60,28 @@ pub fn nudge(right: Int, down: Int) {
   })
 }
 
-fn position(event: PointerEvent) -> Vector { Vector { x: event.client_x, y: event.client_y } }
-
 pub fn grab(index: Int, event: PointerEvent) {
   if event.button != 0 { return }
-  ripple = studio.scene.ripples.get(index) else return
-  studio.commit()
+  @hold = take_hold(studio.scene.ripples.get(index) else return, event)
   @last_chosen = index
-  @grip = Grip { pointer: event.id, gesture: studio.gesture, pressed_at: position(event), ripple }
-}
-
-fn grip_of(event: PointerEvent) -> Grip? {
-  held = try @grip
-  if held.pointer == event.id and held.gesture == studio.gesture { held } else { none }
-}
-
-// Makes a change that leaves the ripples alone, as a step of its own. Whoever is holding one can
-// go on to drag it.
-pub fn change_under_grip(make_change: fn(edit Scene)) {
-  was_held = @grip?.gesture == studio.gesture
-  studio.change(make_change)
-  if was_held and edit @grip is some(held) { held.gesture = studio.gesture }
 }
 
 // The event's size has to be the picture's.
 pub fn drag(event: PointerEvent) {
-  held = grip_of(event) else return
-  moved = position(event) - held.pressed_at
-  if not held.has_moved and moved.x.hypot(moved.y) < drag_threshold { return }
-  @grip = Grip { ..held, has_moved: true }
+  var current = @hold else return
+  moved = current.pull(event) else return
+  held = current.held
+  @hold = current
   adjust_chosen(ripple => {
-    ripple.x = place(F64(held.ripple.x) + 1000.0 * moved.x / event.width)
-    ripple.y = place(F64(held.ripple.y) + 1000.0 * moved.y / event.height)
+    ripple.x = place(F64(held.x) + 1000.0 * moved.x / event.width)
+    ripple.y = place(F64(held.y) + 1000.0 * moved.y / event.height)
   })
 }
 
 pub fn release(event: PointerEvent) {
-  if grip_of(event) is not none { studio.commit() }
+  if @hold is some(hold) { hold.release(event) }
 }
 
 pub fn cancel_drag(event: PointerEvent) {
-  if grip_of(event) is not none { studio.revert() }
+  if @hold is some(hold) { hold.cancel(event) }
 }

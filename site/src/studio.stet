@@ -34,6 +34,16 @@ pub fn change(make_change: fn(edit Scene)) {
   commit()
 }
 
+// Makes a change as a step of its own, before the gesture that's under way, which then goes on.
+pub fn change_beneath(make_change: fn(edit Scene)) {
+  (unfinished, number) = (copy @scene, @gesture)
+  revert()
+  change(make_change)
+  @scene = unfinished
+  @gesture = number
+  adjust(make_change)
+}
+
 // Shows someone else's pool, which isn't remembered unless it's changed.
 pub fn look_at(shared: Scene) {
   commit()

@@ -79,6 +79,23 @@ test "the search's answer outlasts darkening a patch, but not widening it" {
   expect figures(tab) == "0% 0% 15% 100% 15 cm 50%" and tab.texts(css(".peak")) == answer
 }
 
+test "a slide of the darkening is one step to undo, even if a search ends in the middle of it" {
+  set_time_limit(120s)
+  tab = open_patches([Spot.icons.patch], width: 1280)
+  tab.click("Find the sharpest depth")
+  tab.point_at("Darkening", 50.0, 10.0)
+  tab.pointer_down()
+  expect tab.value("Darkening") != "0" and tab.value("Depth") == "140"
+  expect becomes_true(5s, () => tab.value("Depth") != "140")
+  depth = tab.value("Depth")
+  tab.point_at("Darkening", 100.0, 10.0)
+  tab.pointer_up()
+  tab.click("Undo")
+  expect tab.value("Darkening") == "0" and tab.value("Depth") == depth
+  tab.click("Undo")
+  expect tab.value("Depth") == "140"
+}
+
 test "a preset with fewer ripples leaves the patches' panel open" {
   tab = open_patches([Spot.icons.patch])
   for button in ["Ripples", "Ripple 4", "Patches", "Hammam"] { tab.click(button) }

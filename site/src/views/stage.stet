@@ -64,7 +64,7 @@ view Overlay() {
     <p class="notice" role="alert">"The pool couldn't be drawn. Try reloading the page."</p>
   } else if studio.scene.is_calm() {
     <p class="notice">"Calm water lights the floor evenly. Click it to start a ripple."</p>
-  } else if studio.gesture == 0 {
+  } else if studio.gesture == 0 and not studio.can_undo {
     <p class="notice wide-only">"Click the water to add a ripple, or drag a number to move one."</p>
   }
 }
