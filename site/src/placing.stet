@@ -1,8 +1,11 @@
 // Adding, choosing, moving, resizing and removing the quiet patches.
+import ./grip { Grip, take_hold }
 import ./pool/patch { Handle, Patch, Spot, most_patches }
 import ./studio
 
 var last_chosen = 0
+var hold: Grip<(Patch, Handle)>? = none
+var is_nudging = false
 
 // The chosen patch's position in the scene. It's 0 if there are none.
 pub live chosen = max(0, min(@last_chosen, studio.scene.patches.size - 1))
@@ -27,4 +30,44 @@ pub fn remove_chosen() {
 pub fn adjust_chosen(make_change: fn(edit Patch)) {
   index = @chosen
   studio.adjust(scene => if index < scene.patches.size { make_change(edit scene.patches[index]) })
+}
+
+// A key that's held down is one gesture, which `end_nudge` ends.
+pub fn nudge(handle: Handle, right: Int, down: Int) {
+  if not @is_nudging { studio.commit() }
+  @is_nudging = true
+  adjust_chosen(patch => patch = patch.pulled(handle, right, down))
+}
+
+pub fn end_nudge() {
+  if @is_nudging { studio.commit() }
+  @is_nudging = false
+}
+
+pub fn grab(index: Int, handle: Handle, event: PointerEvent) {
+  if event.button != 0 { return }
+  patch = studio.scene.patches.get(index) else return
+  end_nudge()
+  @hold = take_hold((patch, handle), event)
+  @last_chosen = index
+}
+
+fn percent(pixels: F64, side: F64) -> Int { (100.0 * pixels / side).round().to_int_clamped() }
+
+// The event's size has to be the picture's.
+pub fn drag(event: PointerEvent) {
+  var current = @hold else return
+  moved = current.pull(event) else return
+  (held, handle) = current.held
+  pulled = held.pulled(handle, percent(moved.x, event.width), percent(moved.y, event.height))
+  adjust_chosen(patch => patch = pulled)
+  @hold = current
+}
+
+pub fn release(event: PointerEvent) {
+  if @hold is some(hold) { hold.release(event) }
+}
+
+pub fn cancel_drag(event: PointerEvent) {
+  if @hold is some(hold) { hold.cancel(event) }
 }

@@ -40,6 +40,9 @@ pub view PatchesPanel() {
       </button>
     </div>
     <Settings patch={patch}/>
+    <p class="hint" id="patch-keys">
+      "Drag the outline or its dots. Arrow keys move it, and with Shift they resize it."
+    </p>
   } else {
     <p class="hint">"A quiet patch keeps the floor calm behind your icons, clock or dock."</p>
   }

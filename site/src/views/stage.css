@@ -25,6 +25,10 @@ canvas {
   cursor: crosshair;
 }
 
+.on-patches canvas {
+  cursor: default;
+}
+
 .marker {
   position: absolute;
   display: grid;

@@ -1,5 +1,8 @@
-// The pool itself, with a marker for each source of ripples.
+// The pool itself, with a marker for each source of ripples, or else an outline for each patch.
 import browser
+import ./outline { Outline }
+import ./sidebar
+import ../placing
 import ../player
 import ../full_screen
 import ../pool/scene { Ripple }
@@ -13,9 +16,10 @@ pub view Stage() {
     <div
       class="pool"
       class.filling={full_screen.is_on}
-      on.pointermove={sources.drag(event)}
-      on.pointerup={sources.release(event)}
-      on.pointercancel={sources.cancel_drag(event)}
+      class.on-patches={sidebar.is_on_patches}
+      on.pointermove={sources.drag(event); placing.drag(event)}
+      on.pointerup={sources.release(event); placing.release(event)}
+      on.pointercancel={sources.cancel_drag(event); placing.cancel_drag(event)}
     >
       // From the keyboard, the sidebar's button adds a ripple.
       <div class="water" role="presentation" on.click={add_at(event)}>
@@ -42,6 +46,8 @@ pub view Stage() {
 }
 
 fn add_at(event: PointerEvent) {
+  // A press that misses a patch mustn't add a ripple.
+  if sidebar.is_on_patches { return }
   sources.add_at(event)
   focus_chosen()
 }
@@ -57,12 +63,24 @@ action focus_chosen() {
 }
 
 view Overlay() {
-  for index, ripple in studio.scene.ripples key index {
-    <Marker index={index} ripple={ripple}/>
+  if sidebar.is_on_patches {
+    for index, patch in studio.scene.patches key index {
+      <Outline index={index} patch={patch}/>
+    }
+  } else {
+    for index, ripple in studio.scene.ripples key index {
+      <Marker index={index} ripple={ripple}/>
+    }
   }
   if player.has_failed {
     <p class="notice" role="alert">"The pool couldn't be drawn. Try reloading the page."</p>
-  } else if studio.scene.is_calm() {
+  } else if not sidebar.is_on_patches {
+    <Advice/>
+  }
+}
+
+view Advice() {
+  if studio.scene.is_calm() {
     <p class="notice">"Calm water lights the floor evenly. Click it to start a ripple."</p>
   } else if studio.gesture == 0 and not studio.can_undo {
     <p class="notice wide-only">"Click the water to add a ripple, or drag a number to move one."</p>
