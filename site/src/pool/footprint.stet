@@ -3,6 +3,7 @@ import ./color { Color }
 import ./field { Zoom }
 import ./patch { Darkening, Patch }
 import ./scene { Scene }
+import ./tiles { Run }
 
 // How much of something a patch takes away, from none of it to the `whole`.
 pub const whole = 1 << 15
@@ -19,6 +20,13 @@ fn Extent.new(start_percent: Int, length_percent: Int, pixels: Int) -> Extent {
 pub inline fn Extent.gap(self, pixel: Int) -> Int {
   center = 100 * pixel + 50
   max(0, max(@start - center, center - @end))
+}
+
+// The pixels whose centers are in it.
+pub fn Extent.pixels(self) -> Run {
+  claim every pixel: Int { (result.first <= pixel <= result.last) == (@start <= 100 * pixel + 50 <= @end) }
+
+  Run { first: (@start - 50).ceil_div(100), last: (@end - 50).floor_div(100) }
 }
 
 // `edge` is in hundredths of a pixel too.

@@ -95,6 +95,16 @@ fn sun_color(scene: Scene) -> Color {
   high_sun.mixed(low_sun, (F64(90 - scene.sun_height) / 60.0).powi(2))
 }
 
+// The light that reaches the floor under calm water, from the sun and from the sky.
+pub type Daylight { sun: Color, shade: Color }
+
+pub fn Daylight.new(scene: Scene) -> Daylight {
+  tint = water_tint(scene)
+  Daylight { sun: sun_color(scene).filtered_by(tint), shade: sky.filtered_by(tint) }
+}
+
+pub inline fn Daylight.on_calm(self, tile: Color) -> Color { lit(tile, @sun, @shade) }
+
 fn paint(scene: Scene, lighting: Lighting, zoom: Zoom) -> List<u8> {
   spec area = lighting.floor.width * lighting.floor.rows.size
   spec is_calm = lighting.mesh.is_flat() and lighting.floor.is_lit_by(sunlight)
@@ -105,8 +115,7 @@ fn paint(scene: Scene, lighting: Lighting, zoom: Zoom) -> List<u8> {
 
   (rows, width) = (lighting.floor.rows[..], lighting.floor.width)
   tiling = Tiling(scene, zoom)
-  sun = sun_color(scene).filtered_by(water_tint(scene))
-  shade = sky.filtered_by(water_tint(scene))
+  Daylight { sun, shade } = Daylight(scene)
   fringe = refraction.blue_fringe(scene) * F64(zoom)
   (right, below) = (fringe.x.round().to_int_clamped(), fringe.y.round().to_int_clamped())
 

@@ -75,3 +75,31 @@ pub inline fn Tiling.color_at(self, x: Int, y: Int) -> Color {
   down = @down[wrap(y.floor_div(steps_per_sample), @down.size)]
   @grout.mixed(@colors[down.tile * @columns + across.tile], across.face * down.face)
 }
+
+// Some neighboring columns or rows of pixels.
+pub data Run { first: Int, last: Int }
+
+pub fn Run.size(self) -> Int { @last - @first + 1 }
+
+pub fn Run.halves(self) -> [Run; 2] {
+  middle = (@first + @last) / 2
+  [Run { first: @first, last: middle }, Run { first: middle + 1, last: @last }]
+}
+
+// Cuts the columns wherever one may have other colors than the last, with no sway.
+pub fn Tiling.runs_across(self, columns: Run) -> List<Run> { runs(@across, columns) }
+
+pub fn Tiling.runs_down(self, rows: Run) -> List<Run> { runs(@down, rows) }
+
+fn runs(axis: [Sample], pixels: Run) -> List<Run> {
+  spacing = steps_per_pixel / steps_per_sample
+  var found = List<Run>(), first = pixels.first
+  for last in pixels.first..=pixels.last {
+    if last == pixels.last or axis[(last + 1) * spacing] != axis[last * spacing] {
+      found.push(Run { first, last })
+      first = last + 1
+    }
+  }
+
+  found
+}
