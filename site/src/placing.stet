@@ -1,7 +1,11 @@
 // Adding, choosing, moving, resizing and removing the quiet patches.
 import ./grip { Grip, take_hold }
 import ./pool/patch { Handle, Patch, Spot, most_patches }
+import ./pool/readability
+import ./saving { Format }
 import ./studio
+
+const still_zooms = Format.still.resolutions().map(size => size.zoom)
 
 var last_chosen = 0
 var hold: Grip<(Patch, Handle)>? = none
@@ -10,6 +14,13 @@ var is_nudging = false
 // The chosen patch's position in the scene. It's 0 if there are none.
 pub live chosen = max(0, min(@last_chosen, studio.scene.patches.size - 1))
 pub live is_full = studio.scene.patches.size == most_patches
+
+// White text's contrast on the chosen patch, in tenths, in whichever still is worst for it.
+pub live contrast: Int? = if studio.scene.patches.is_empty() {
+  none
+} else {
+  readability.contrast(studio.scene, @chosen, still_zooms)
+}
 
 pub fn choose(index: Int) {
   if index != @chosen { studio.commit() }
@@ -30,6 +41,14 @@ pub fn remove_chosen() {
 pub fn adjust_chosen(make_change: fn(edit Patch)) {
   index = @chosen
   studio.adjust(scene => if index < scene.patches.size { make_change(edit scene.patches[index]) })
+}
+
+pub fn make_readable() {
+  if studio.scene.patches.is_empty() { return }
+  darkening = readability.least_darkening(studio.scene, @chosen, still_zooms)
+  studio.commit()
+  adjust_chosen(patch => patch.darkening = darkening)
+  studio.commit()
 }
 
 // A key that's held down is one gesture, which `end_nudge` ends.

@@ -3,6 +3,7 @@ import icons { Icon }
 import ./controls { Slider }
 import ../placing { adjust_chosen }
 import ../pool/patch { Patch, Spot, most_patches, shortest_side }
+import ../pool/readability { readable }
 import ../studio
 
 pub view PatchesPanel() {
@@ -40,6 +41,7 @@ pub view PatchesPanel() {
       </button>
     </div>
     <Settings patch={patch}/>
+    if placing.contrast is some(tenths) { <Readability tenths={tenths}/> }
     <p class="hint" id="patch-keys">
       "Drag the outline or its dots. Arrow keys move it, and with Shift they resize it."
     </p>
@@ -88,6 +90,14 @@ view Settings(patch: Patch) {
     amount={patch.darkening}
     on.slide={adjust_chosen(it => it.darkening = value)}
   />
+}
+
+view Readability(tenths: Int) {
+  <p class="readability" role="status">
+    "White text's contrast "
+    <strong class.poor={tenths < readable}>"{tenths / 10}.{tenths % 10}"</strong>
+  </p>
+  <button on.click={placing.make_readable()}>"Make white text readable"</button>
 }
 
 view Percent(label: Str, amount: Int, least: Int = 0, most: Int = 100, on.slide: Int) {

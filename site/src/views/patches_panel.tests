@@ -1,5 +1,8 @@
 import test_tabs { BrowserTab, becomes_true, css }
-import ../helpers { expect_picture, figures, lagoon_with, open_patches, remembered }
+import ../helpers {
+  expect_picture, figures, lagoon_with, meter, open_patches, open_small, remembered, settle,
+}
+import ../pool/presets { Preset }
 
 with test_tabs
 
@@ -100,4 +103,94 @@ test "a preset with fewer ripples leaves the patches' panel open" {
   tab = open_patches([Spot.icons.patch])
   for button in ["Ripples", "Ripple 4", "Patches", "Hammam"] { tab.click(button) }
   expect figures(tab) == "0% 0% 15% 100% 15 cm 0%"
+}
+
+const make_readable = "Make white text readable"
+
+fn contrast(tab: BrowserTab) -> F64 {
+  tab.texts(css(".readability strong"))[0].to_float() else panic("it's a number")
+}
+
+test "the button sets the least darkening that reads 4.5, once, as one step to undo" {
+  tab = open_patches([Spot.icons.patch])
+  expect contrast(tab) == 2.1
+  tab.click(make_readable)
+  least = tab.value("Darkening")
+  expect contrast(tab) >= 4.5 and meter(tab)[1] == "1.00×"
+  tab.press_in("Darkening", "left")
+  expect contrast(tab) < 4.5
+  for _ in 0..2 { tab.click("Undo") }
+  expect contrast(tab) == 2.1 and tab.value("Darkening") == "0"
+  tab.click("Redo")
+  tab.type("Depth", "20")
+  expect contrast(tab) < 4.5 and tab.value("Darkening") == least
+  tab.click("Night swim")
+  expect contrast(tab) > 10.0 and tab.value("Darkening") == least
+  tab.click(make_readable)
+  expect contrast(tab) >= 4.5 and tab.value("Darkening") == "0"
+}
+
+test "the contrast is the chosen patch's, and counts a darker one that lies over it" {
+  tab = open_patches([
+    Spot.icons.patch,
+    Patch { left: 0, top: 0, width: 14, height: 100, edge: 40, darkening: 90 },
+  ])
+  under = contrast(tab)
+  tab.click("Patch 2")
+  expect 4.5 < under <= contrast(tab)
+  tab.click("Remove")
+  expect contrast(tab) == 2.1
+}
+
+// Presses Tab until the control has the focus.
+fn tab_to(tab: BrowserTab, target: Str) {
+  for _ in 0..60 {
+    if tab.is_focused(target) { return }
+    tab.press("tab")
+  }
+
+  expect tab.is_focused(target)
+}
+
+fn expect_readable_clock(tab: BrowserTab, place: Str) {
+  expect figures(tab).starts_with(place) and contrast(tab) >= 4.5
+  expect remembered(tab)?.ripples == Preset.lagoon.scene().ripples
+  expect not tab.overflows_horizontally(css("html"))
+}
+
+test "the keyboard alone can add a patch, move it, resize it, make it readable and remove it" {
+  set_time_limit(120s)
+  tab = open_small()
+  for (target, keys) in [
+    ("Ripples", "end"), ("Add Clock", "enter"), ("Left", "right"), ("Height", "right"),
+    ("Move patch 1", "down shift+left"), (make_readable, "enter"),
+  ] {
+    tab_to(tab, target)
+    for key in keys.words() { tab.press(key) }
+  }
+
+  expect_readable_clock(tab, "21% 11% 59% 21%")
+  tab_to(tab, "Remove")
+  tab.press("enter")
+  expect remembered(tab) == Preset.lagoon.scene()
+}
+
+test "so can a finger, on a phone" {
+  tab = open_small()
+  for button in ["Patches", "Add Clock"] { tab.tap(button) }
+
+  // The picture is 320 by 180.
+  for (x, y) in [(100.0, 36.0), (288.0, 72.0)] {
+    tab.finger_down(css(".pool"), x, y)
+    tab.finger_move(css(".pool"), x + 32.0, y + 18.0)
+    tab.finger_up()
+  }
+
+  // With no pause, a tap that lands where the last one did is ignored as a double press.
+  settle()
+  tab.tap(make_readable)
+  expect_readable_clock(tab, "30% 20% 70% 30%")
+  settle()
+  tab.tap("Remove")
+  expect remembered(tab) == Preset.lagoon.scene()
 }
