@@ -1,7 +1,7 @@
 // Gathers the bent sunlight on the floor. The light above each pixel is a beam, which is bright
 // where the ripples squeeze it and dim where they spread it.
 import ./field { Zoom, steps_per_pixel }
-import ./floor { Floor, Span, sunlight, wrap }
+import ./floor { Floor, Span, sunlight, suns, wrap }
 import ./footprint
 import ./refraction { Mesh, Shifts }
 import ./scene { Scene }
@@ -62,12 +62,12 @@ pub fn gather(mesh: Mesh, zoom: Zoom) -> Floor {
 // There's no stilling unless there are both ripples and patches.
 pub data Lighting { mesh: Mesh, floor: Floor, stilling: Stilling? = none }
 
-// Row `y` in the light of a color that comes from this many pixels to the right and below.
-pub fn Lighting.fringe(self, y: Int, right: Int, below: Int) -> List<Int> {
+// Row `y` in suns, for a color whose light comes from this many pixels to the right and below.
+pub fn Lighting.fringe(self, y: Int, right: Int, below: Int) -> List<F64> {
   if @stilling is some(stilling) { return stilling.fringe(y, right, below) }
   lights = @floor.rows[wrap(y + below, @floor.rows.size)]
   first = wrap(right, @floor.width)
-  lights[first..] + lights[..first]
+  (lights[first..] + lights[..first]).map(suns)
 }
 
 // How far the water bends the view of each pixel in row `y`.

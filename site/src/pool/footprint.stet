@@ -24,7 +24,9 @@ pub inline fn Extent.gap(self, pixel: Int) -> Int {
 
 // The pixels whose centers are in it.
 pub fn Extent.pixels(self) -> Run {
-  claim every pixel: Int { (result.first <= pixel <= result.last) == (@start <= 100 * pixel + 50 <= @end) }
+  claim every pixel: Int {
+    (result.first <= pixel <= result.last) == (@start <= 100 * pixel + 50 <= @end)
+  }
 
   Run { first: (@start - 50).ceil_div(100), last: (@end - 50).floor_div(100) }
 }
@@ -53,7 +55,10 @@ pub inline fn Footprint.fade(self, share: Share, across: Int, down: Int) -> Shar
 fn Footprint.press(self, share: Share, y: Int, edit row: [Share]) {
   down = @down.gap(y)
   if share == 0 or down >= @edge { return }
-  for x in 0..row.size { row[x] = max(row[x], @fade(share, @across.gap(x), down)) }
+  reached = Extent { start: @across.start - @edge, end: @across.end + @edge }.pixels()
+  for x in max(0, reached.first)..min(row.size, reached.last + 1) {
+    row[x] = max(row[x], @fade(share, @across.gap(x), down))
+  }
 }
 
 // How much of the water's movement is taken from each pixel of row `y`.

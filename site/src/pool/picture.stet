@@ -129,8 +129,7 @@ fn paint(scene: Scene, lighting: Lighting, zoom: Zoom) -> List<u8> {
     for x, green in greens {
       invariant if is_calm { is_evenly_lit(pixels, y * width + x, width, scene, tiling) }
 
-      (red, blue) = (reds[x], blues[x])
-      direct = sun.filtered_by(Color { red: suns(red), green: suns(green), blue: suns(blue) })
+      direct = sun.filtered_by(Color { red: reds[x], green: suns(green), blue: blues[x] })
       glaze = tiling.color_at(
         x * steps_per_pixel + shifts.across[x] / sway_divisor,
         y * steps_per_pixel + shifts.down[x] / sway_divisor,
@@ -143,7 +142,7 @@ fn paint(scene: Scene, lighting: Lighting, zoom: Zoom) -> List<u8> {
       } by {
         if is_calm {
           prove (y * width + x) % width == x and (y * width + x) / width == y
-          prove red == sunlight and green == sunlight and blue == sunlight
+          prove identical(reds[x], 1.0) and green == sunlight and identical(blues[x], 1.0)
           prove identical(suns(sunlight), 1.0)
           prove identical(direct, sun.filtered_by(Color { red: 1.0, green: 1.0, blue: 1.0 }))
           prove shifts.across[x] == 0 and shifts.down[x] == 0
