@@ -6,16 +6,29 @@ from .browser import Tab
 from .page import SHAPES
 
 # A frame's detail is the mean difference in red, green and blue between each pixel and the one on
-# its left.
-DETAILS = """async (name, config, samples) => {
+# its left. Its change is the mean difference from the frame before, in whichever of those colors
+# changed most, and is measured in a patch, if that's given as a box of pixels.
+MEASURE = """async (name, config, samples, patch) => {
   const file = await (await fetch(`/downloads/${name}`)).blob()
-  const details = []
+  const [details, changes] = [[], []]
+  let first, last
   const measure = frame => {
     const [width, height] = [frame.displayWidth, frame.displayHeight]
     const pen = new OffscreenCanvas(width, height).getContext("2d", { willReadFrequently: true })
     pen.drawImage(frame, 0, 0)
     frame.close()
     details.push(total(pen.getImageData(0, 0, width, height).data, width) / 3 / (width - 1) / height)
+    if (!patch) return
+    const levels = pen.getImageData(...patch).data
+    if (last) changes.push(change(last, levels))
+    first ??= levels
+    last = levels
+  }
+
+  const change = (before, after) => {
+    const sums = [0, 0, 0, 0]
+    for (let at = 0; at < before.length; at++) sums[at % 4] += Math.abs(before[at] - after[at])
+    return 4 * Math.max(...sums) / before.length
   }
 
   const total = (levels, width) => {
@@ -36,7 +49,8 @@ DETAILS = """async (name, config, samples) => {
   }
 
   await decoder.flush()
-  return details
+  if (patch) changes.push(change(last, first))
+  return [details, changes]
 }"""
 
 
@@ -97,7 +111,7 @@ def save_seamless(page, what, scene, size="Small"):
 
 
 class Video:
-    def __init__(self, browser, file):
+    def __init__(self, browser, file, patch=None):
         data = file.read_bytes()
         self.size, header = len(data), data[: data.index(b"mdat")]
 
@@ -118,7 +132,7 @@ class Video:
             self.config = {"codec": f"avc1.{box(b'avcC')[1:4].hex()}", "description": list(box(b"avcC"))}
         player = Tab(browser)
         player.visit("/blank.html")
-        self.details = player.run(DETAILS, file.name, self.config, samples)
+        self.details, self.changes = player.run(MEASURE, file.name, self.config, samples, patch)
 
     def expect_no_snap(self, what, frames):
         """Each frame's detail is within a tenth of the next one's, all the way round."""
