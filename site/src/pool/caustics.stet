@@ -2,7 +2,7 @@
 // where the ripples squeeze it and dim where they spread it.
 import ./field { Zoom, steps_per_pixel }
 import ./floor { Floor, Span, sunlight, suns, wrap }
-import ./footprint
+import ./footprint { is_in_patch, whole }
 import ./refraction { Mesh, Shifts }
 import ./scene { Scene }
 import ./stilling { Stilling, still }
@@ -62,16 +62,32 @@ pub fn gather(mesh: Mesh, zoom: Zoom) -> Floor {
 // There's no stilling unless there are both ripples and patches.
 pub data Lighting { mesh: Mesh, floor: Floor, stilling: Stilling? = none }
 
+// Whether the pixel has one sun of every color, and no sway.
+pub spec fn Lighting.is_calm_at(self, x: Int, y: Int) -> Bool {
+  if not (0 <= y < @floor.rows.size and 0 <= x < @floor.width) { return false }
+  stilling = @stilling else return @mesh.is_flat() and @floor.is_lit_by(sunlight)
+  @floor.rows[y][x] == sunlight and stilling.is_still_at(x, y)
+}
+
 // Row `y` in suns, for a color whose light comes from this many pixels to the right and below.
 pub fn Lighting.fringe(self, y: Int, right: Int, below: Int) -> List<F64> {
+  claim every x in 0..@floor.width {
+    if @is_calm_at(x, y) { identical(result[x], 1.0) }
+  }
+
   if @stilling is some(stilling) { return stilling.fringe(y, right, below) }
   lights = @floor.rows[wrap(y + below, @floor.rows.size)]
   first = wrap(right, @floor.width)
+  prove identical(suns(sunlight), 1.0)
   (lights[first..] + lights[..first]).map(suns)
 }
 
 // How far the water bends the view of each pixel in row `y`.
 pub fn Lighting.sway(self, y: Int, zoom: Zoom) -> Shifts {
+  claim every x in 0..min(@floor.width, min(result.across.size, result.down.size)) {
+    if @is_calm_at(x, y) { result.across[x] == 0 and result.down[x] == 0 }
+  }
+
   var shifts = @mesh.row(y, zoom)
   if @stilling is some(stilling) { stilling.steady(y, edit shifts) }
   shifts
@@ -82,12 +98,19 @@ pub fn light(scene: Scene, frame: u16, zoom: Zoom) -> Lighting {
   spec floor = result.floor
   claim floor.width == scene.shape.width * zoom and floor.rows.size == scene.shape.height * zoom
 
-  // Ripples redistribute the light without adding any, or losing any.
+  // Ripples and patches redistribute the light without adding any, or losing any.
   claim floor.total() == floor.width * floor.rows.size * sunlight
 
   // With all ripples off, the floor is lit evenly.
   claim if (every ripple in scene.ripples { not ripple.is_on }) {
-    floor.is_lit_by(sunlight) and result.mesh.is_flat()
+    floor.is_lit_by(sunlight) and result.mesh.is_flat() and result.stilling is none
+  }
+
+  // So is a patch, in any water.
+  claim every y in 0..floor.rows.size {
+    every x in 0..floor.width {
+      if is_in_patch(scene, zoom, x, y) { result.is_calm_at(x, y) }
+    }
   }
 
   mesh = refraction.bend(scene, surface.slopes(scene, frame))

@@ -1,7 +1,7 @@
 // Judges how sharp the lines are, and picks the depth at which they're sharpest.
 import ./caustics
 import ./floor { Floor, sunlight, suns, wrap }
-import ./patch { Patch, cover_everything }
+import ./patch { Patch, Patches, cover_everything }
 import ./rhythm
 import ./scene { Depth, Scene }
 
@@ -32,9 +32,10 @@ pub fn try_depth(scene: Scene, depth: Depth) -> Trial {
 
 // Every pool is judged on the same tiles, so the choice of them can't affect a score.
 fn as_judged(scene: Scene, depth: Depth) -> Scene {
-  patches = scene.patches.map(patch => Patch { ..patch, darkening: 0 })
-  Scene { ..scene, depth, glaze: :aqua, tile_size: :small, patches }
+  Scene { ..scene, depth, glaze: :aqua, tile_size: :small, patches: undarkened(scene.patches) }
 }
+
+fn undarkened(patches: Patches) -> Patches { patches.map(patch => Patch { ..patch, darkening: 0 }) }
 
 pub fn has_lines(scene: Scene) -> Bool {
   not scene.is_calm() and not cover_everything(scene.patches)
@@ -104,5 +105,9 @@ pub fn are_alike(scene: Scene, other: Scene) -> Bool {
 // A search's scores are kept for any scene that's alike, and a new search would give the same ones.
 pub proof fn kept_scores_are_never_stale(scene: Scene, other: Scene, depth: Depth) {
   require are_alike(scene, other)
-  claim try_depth(scene, depth) == try_depth(other, depth)
+  claim if try_depth(scene, depth) returns kept {
+    if try_depth(other, depth) returns fresh { kept == fresh }
+  }
+
+  prove identical(as_judged(scene, depth), as_judged(other, depth))
 }

@@ -32,7 +32,7 @@ pub fn Extent.pixels(self) -> Run {
 }
 
 // `edge` is in hundredths of a pixel too.
-pub data Footprint { across: Extent, down: Extent, edge: Int }
+pub data Footprint { across: Extent, down: Extent, edge: Int } where edge > 0
 
 pub fn Footprint.new(patch: Patch, scene: Scene, zoom: Zoom) -> Footprint {
   Footprint {
@@ -53,6 +53,11 @@ pub inline fn Footprint.fade(self, share: Share, across: Int, down: Int) -> Shar
 
 // Raises each pixel of row `y` to what's left of the share there, unless it has more already.
 fn Footprint.press(self, share: Share, y: Int, edit row: [Share]) {
+  claim every x in 0..row.size { row[x] >= (old row)[x] }
+  claim every x in 0..row.size {
+    if @across.gap(x) == 0 and @down.gap(y) == 0 { row[x] >= share }
+  }
+
   down = @down.gap(y)
   if share == 0 or down >= @edge { return }
   reached = Extent { start: @across.start - @edge, end: @across.end + @edge }.pixels()
@@ -61,8 +66,25 @@ fn Footprint.press(self, share: Share, y: Int, edit row: [Share]) {
   }
 }
 
+// Whether the pixel's center is in any of the patches.
+pub spec fn is_in_patch(scene: Scene, zoom: Zoom, x: Int, y: Int) -> Bool {
+  any patch in scene.patches {
+    holds(patch, scene.shape.width * zoom, scene.shape.height * zoom, x, y)
+  }
+}
+
+spec fn holds(patch: Patch, width: Int, height: Int, x: Int, y: Int) -> Bool {
+  patch.left * width <= 100 * x + 50 <= (patch.left + patch.width) * width
+    and patch.top * height <= 100 * y + 50 <= (patch.top + patch.height) * height
+}
+
 // How much of the water's movement is taken from each pixel of row `y`.
 pub fn stillness(scene: Scene, zoom: Zoom, y: Int) -> List<Share> {
+  claim result.size == scene.shape.width * zoom
+  claim every x in 0..result.size {
+    if is_in_patch(scene, zoom, x, y) { result[x] == whole }
+  }
+
   var row = List<Share>.filled(scene.shape.width * zoom, 0)
   for patch in scene.patches { Footprint(patch, scene, zoom).press(whole, y, edit row) }
   row

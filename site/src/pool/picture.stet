@@ -3,7 +3,7 @@ import ./caustics { Lighting }
 import ./color { Color, expose }
 import ./field { Zoom, steps_per_pixel }
 import ./floor { Floor, sunlight, suns }
-import ./footprint { darkened }
+import ./footprint { Share, darkened, is_in_patch }
 import ./refraction
 import ./scene { Scene }
 import ./surface
@@ -28,29 +28,84 @@ pub fn render(scene: Scene, frame: u16, zoom: Zoom) -> Picture {
   claim result.pixels.size == 4 * area
   claim result.meter.average == 1.0
 
-  // With all ripples off, the floor looks evenly lit too.
-  claim if (every ripple in scene.ripples { not ripple.is_on }) {
-    is_evenly_lit(result.pixels, area, result.width, scene, Tiling(scene, zoom))
-  }
+  // With all ripples off, the floor looks evenly lit too. In any water, so does each patch.
+  claim is_evenly_lit(result.pixels, area, result.width, scene, zoom, Ground(bare(scene), zoom))
 
   lighting = caustics.light(scene, frame, zoom)
-  Picture {
-    width: lighting.floor.width,
-    height: lighting.floor.rows.size,
-    pixels: paint(scene, lighting, zoom),
-    meter: measure(lighting.floor),
+  (width, height) = (lighting.floor.width, lighting.floor.rows.size)
+  pixels = paint(bare(scene), lighting, zoom)
+  prove every at in 0..width * height {
+    if is_quiet(scene, zoom, width, at) { is_calm(lighting, at) }
+  } by {
+    prove 0 <= at % width < width and 0 <= at / width < height
+  }
+
+  Picture { width, height, pixels, meter: measure(lighting.floor) }
+}
+
+// The ripples reach a picture through its lighting alone, and the rest is painted from this.
+fn bare(scene: Scene) -> Scene { Scene { ..scene, ripples: [] } }
+
+// What gives the floor its own color: the tiles, and the patches' darkening of each pixel.
+type Ground { tiling: Tiling, darkness: List<List<Share>> }
+
+fn Ground.new(scene: Scene, zoom: Zoom) -> Ground {
+  Ground {
+    tiling: Tiling(scene, zoom),
+    darkness: List.filled_by(scene.shape.height * zoom, y => footprint.darkness(scene, zoom, y)),
   }
 }
 
-// Whether each of the first `count` pixels shows the tile that's right under it, in a light that's
-// the same everywhere.
-spec fn is_evenly_lit(pixels: [u8], count: Int, width: Int, scene: Scene, tiling: Tiling) -> Bool {
-  every at in 0..count { shows(pixels, at, calm_color(scene, tiling, width, at)) }
+// Whether the pixel has to look calm.
+spec fn is_quiet(scene: Scene, zoom: Zoom, width: Int, at: Int) -> Bool {
+  opaque
+  (every ripple in scene.ripples { not ripple.is_on })
+    or (width > 0 and is_in_patch(scene, zoom, at % width, at / width))
 }
 
-spec fn calm_color(scene: Scene, tiling: Tiling, width: Int, at: Int) -> Color {
+// Whether each quiet pixel among the first `count` shows its calm color.
+spec fn is_evenly_lit(
+  pixels: [u8],
+  count: Int,
+  width: Int,
+  scene: Scene,
+  zoom: Zoom,
+  ground: Ground,
+) -> Bool {
+  every at in 0..count {
+    if is_quiet(scene, zoom, width, at) {
+      shows(pixels, at, calm_color(bare(scene), ground, width, at))
+    }
+  }
+}
+
+// The same for each pixel whose lighting is calm.
+spec fn is_true_to_calm(
+  pixels: [u8],
+  count: Int,
+  scene: Scene,
+  lighting: Lighting,
+  ground: Ground,
+) -> Bool {
+  every at in 0..count {
+    if is_calm(lighting, at) {
+      shows(pixels, at, calm_color(scene, ground, lighting.floor.width, at))
+    }
+  }
+}
+
+spec fn is_calm(lighting: Lighting, at: Int) -> Bool {
   opaque
-  in_calm_light(scene, tiling.color_at(at % width * steps_per_pixel, at / width * steps_per_pixel))
+  width = lighting.floor.width
+  width > 0 and lighting.is_calm_at(at % width, at / width)
+}
+
+// The floor's own color right under a pixel, in a light that's the same everywhere.
+spec fn calm_color(scene: Scene, ground: Ground, width: Int, at: Int) -> Color {
+  opaque
+  (x, y) = (at % max(1, width), at / max(1, width))
+  glaze = ground.tiling.color_under(x * steps_per_pixel, y * steps_per_pixel)
+  in_calm_light(scene, darkened(glaze, ground.darkness.get(y)?.get(x) else 0))
 }
 
 spec fn in_calm_light(scene: Scene, tile: Color) -> Color {
@@ -107,46 +162,47 @@ pub inline fn Daylight.on_calm(self, tile: Color) -> Color { lit(tile, @sun, @sh
 
 fn paint(scene: Scene, lighting: Lighting, zoom: Zoom) -> List<u8> {
   spec area = lighting.floor.width * lighting.floor.rows.size
-  spec is_calm = lighting.mesh.is_flat() and lighting.floor.is_lit_by(sunlight)
   claim result.size == 4 * area
-  claim if is_calm {
-    is_evenly_lit(result, area, lighting.floor.width, scene, Tiling(scene, zoom))
-  }
+  claim is_true_to_calm(result, area, scene, lighting, Ground(scene, zoom))
 
   (rows, width) = (lighting.floor.rows[..], lighting.floor.width)
-  tiling = Tiling(scene, zoom)
+  ground = Ground(scene, zoom)
   Daylight { sun, shade } = Daylight(scene)
   fringe = refraction.blue_fringe(scene) * F64(zoom)
   (right, below) = (fringe.x.round().to_int_clamped(), fringe.y.round().to_int_clamped())
 
   var pixels = List.filled(width * rows.size * 4, u8(255))
   for y, greens in rows {
-    invariant if is_calm { is_evenly_lit(pixels, y * width, width, scene, tiling) }
+    invariant is_true_to_calm(pixels, y * width, scene, lighting, ground)
 
     (reds, blues) = (lighting.fringe(y, right, below), lighting.fringe(y, -right, -below))
     shifts = lighting.sway(y, zoom)
-    darkness = footprint.darkness(scene, zoom, y)
+    darkness = ground.darkness[y]
     for x, green in greens {
-      invariant if is_calm { is_evenly_lit(pixels, y * width + x, width, scene, tiling) }
+      invariant is_true_to_calm(pixels, y * width + x, scene, lighting, ground)
 
       direct = sun.filtered_by(Color { red: reds[x], green: suns(green), blue: blues[x] })
-      glaze = tiling.color_at(
+      glaze = ground.tiling.color_at(
         x * steps_per_pixel + shifts.across[x] / sway_divisor,
         y * steps_per_pixel + shifts.down[x] / sway_divisor,
       )
       tile = darkened(glaze, darkness[x])
 
-      // Under calm water each color gets exactly one sun, and the tiles don't sway.
-      prove if is_calm {
-        identical(lit(tile, direct, shade), calm_color(scene, tiling, width, y * width + x))
+      // Where it's calm each color gets exactly one sun, and the tiles don't sway.
+      prove if is_calm(lighting, y * width + x) {
+        identical(lit(tile, direct, shade), calm_color(scene, ground, width, y * width + x))
       } by {
-        if is_calm {
+        if is_calm(lighting, y * width + x) {
           prove (y * width + x) % width == x and (y * width + x) / width == y
+          prove lighting.is_calm_at(x, y)
           prove identical(reds[x], 1.0) and green == sunlight and identical(blues[x], 1.0)
           prove identical(suns(sunlight), 1.0)
           prove identical(direct, sun.filtered_by(Color { red: 1.0, green: 1.0, blue: 1.0 }))
           prove shifts.across[x] == 0 and shifts.down[x] == 0
-          prove identical(tile, tiling.color_at(x * steps_per_pixel, y * steps_per_pixel))
+          prove identical(
+            glaze,
+            ground.tiling.color_under(x * steps_per_pixel, y * steps_per_pixel),
+          )
           prove identical(sun, sun_color(scene).filtered_by(water_tint(scene)))
           prove identical(shade, sky.filtered_by(water_tint(scene)))
           prove identical(lit(tile, direct, shade), in_calm_light(scene, tile))
@@ -179,4 +235,30 @@ pub proof fn picture_repeats(scene: Scene, frame: u16, later: u16, zoom: Zoom) {
   }
 
   surface.water_repeats(scene, frame, later)
+}
+
+// Inside a patch nothing moves: in any frame, each pixel is what it would be with all ripples off.
+pub proof fn patches_hold_still(
+  scene: Scene,
+  calm: Scene,
+  frame: u16,
+  other_frame: u16,
+  zoom: Zoom,
+  at: Size,
+) {
+  require identical(calm, Scene { ..scene, ripples: calm.ripples })
+  require every ripple in calm.ripples { not ripple.is_on }
+
+  spec width = scene.shape.width * zoom
+
+  require at < width * (scene.shape.height * zoom)
+    and is_in_patch(scene, zoom, at % width, at / width)
+
+  claim if render(scene, frame, zoom) returns rippling {
+    if render(calm, other_frame, zoom) returns resting {
+      every color in 0..3 {
+        rippling.pixels[at * 4 + color] == resting.pixels[at * 4 + color]
+      }
+    }
+  }
 }

@@ -71,9 +71,24 @@ fn is_central(tile: Int, count: Int, scene: Scene) -> Bool {
 
 // The floor's color at a point, which is given in `steps_per_pixel`.
 pub inline fn Tiling.color_at(self, x: Int, y: Int) -> Color {
+  claim identical(result, @color_under(x, y))
+
   across = @across[wrap(x.floor_div(steps_per_sample), @across.size)]
   down = @down[wrap(y.floor_div(steps_per_sample), @down.size)]
   @grout.mixed(@colors[down.tile * @columns + across.tile], across.face * down.face)
+}
+
+// The same for claims, which can only use it on some pixels if it has an answer for any tiling.
+pub spec fn Tiling.color_under(self, x: Int, y: Int) -> Color {
+  opaque
+  across = sample_at(@across, x) else return @grout
+  down = sample_at(@down, y) else return @grout
+  tile = @colors.get(down.tile * @columns + across.tile) else return @grout
+  @grout.mixed(tile, across.face * down.face)
+}
+
+spec fn sample_at(axis: [Sample], step: Int) -> Sample? {
+  if axis.is_empty() { none } else { axis[step.floor_div(steps_per_sample).floor_mod(axis.size)] }
 }
 
 // Some neighboring columns or rows of pixels.

@@ -17,9 +17,18 @@ pub view Stage() {
       class="pool"
       class.filling={full_screen.is_on}
       class.on-patches={sidebar.is_on_patches}
-      on.pointermove={sources.drag(event); placing.drag(event)}
-      on.pointerup={sources.release(event); placing.release(event)}
-      on.pointercancel={sources.cancel_drag(event); placing.cancel_drag(event)}
+      on.pointermove={
+        sources.drag(event)
+        placing.drag(event)
+      }
+      on.pointerup={
+        sources.release(event)
+        placing.release(event)
+      }
+      on.pointercancel={
+        sources.cancel_drag(event)
+        placing.cancel_drag(event)
+      }
     >
       // From the keyboard, the sidebar's button adds a ripple.
       <div class="water" role="presentation" on.click={add_at(event)}>
