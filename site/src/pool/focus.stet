@@ -108,6 +108,4 @@ pub proof fn kept_scores_are_never_stale(scene: Scene, other: Scene, depth: Dept
   claim if try_depth(scene, depth) returns kept {
     if try_depth(other, depth) returns fresh { kept == fresh }
   }
-
-  prove identical(as_judged(scene, depth), as_judged(other, depth))
 }

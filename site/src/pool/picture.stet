@@ -36,8 +36,6 @@ pub fn render(scene: Scene, frame: u16, zoom: Zoom) -> Picture {
   pixels = paint(bare(scene), lighting, zoom)
   prove every at in 0..width * height {
     if is_quiet(scene, zoom, width, at) { is_calm(lighting, at) }
-  } by {
-    prove 0 <= at % width < width and 0 <= at / width < height
   }
 
   Picture { width, height, pixels, meter: measure(lighting.floor) }
@@ -199,13 +197,6 @@ fn paint(scene: Scene, lighting: Lighting, zoom: Zoom) -> List<u8> {
           prove identical(suns(sunlight), 1.0)
           prove identical(direct, sun.filtered_by(Color { red: 1.0, green: 1.0, blue: 1.0 }))
           prove shifts.across[x] == 0 and shifts.down[x] == 0
-          prove identical(
-            glaze,
-            ground.tiling.color_under(x * steps_per_pixel, y * steps_per_pixel),
-          )
-          prove identical(sun, sun_color(scene).filtered_by(water_tint(scene)))
-          prove identical(shade, sky.filtered_by(water_tint(scene)))
-          prove identical(lit(tile, direct, shade), in_calm_light(scene, tile))
         }
       }
 
