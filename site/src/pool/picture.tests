@@ -221,3 +221,21 @@ test "darkening leaves the light alone, and at its fullest leaves only the glaze
   for x in 0..48 { expect dark.pixels[x * 4..][..3] == [36, 39, 38] }
   for channel in 0..3 { expect distance(bright, dark, channel, 78, 320) == 0.0 }
 }
+
+fn checksum(scene: Scene) -> Int {
+  var sum = 0
+  for byte in render(scene, 77, 3).pixels { sum = (sum * 31 + byte) % 1_000_000_007 }
+  sum
+}
+
+test "a pool without patches has the picture that it had before there were any" {
+  expect Preset.all.map(preset => checksum(preset.scene()))
+    == [145277291, 63377455, 77600757, 316890039, 567710442, 49028199]
+  expect checksum(Scene { ..Preset.lagoon.scene(), depth: 300, sun_height: 30, shape: :phone })
+    == 197402722
+}
+
+test "with all ripples off, patches leave the meter at 1" {
+  scene = with_ripples_off(wildest(:wide, [Patch { ..Spot.icons.patch, darkening: 69 }]))
+  expect render(scene, 0, 2).meter == Meter { darkest: 1.0, average: 1.0, brightest: 1.0 }
+}
