@@ -19,6 +19,9 @@ tried in Chromium.
 - The meter compares the light on the floor with calm water's. It says so itself when it's pressed
   or reached by Tab, and to a screen reader.
 - **Loop** has the loop's length, and shows how each rhythm was nudged to fit it.
+- **Patches** keeps parts of the floor calm, for icons or a clock. Add one, and drag its outline or its
+  dots, or use the sliders. On an outline the arrow keys move it, with Shift they resize it, and Delete
+  removes it. While that tab is open the outlines take the ripples' place, and a click adds no ripple.
 - **Save…** makes an MP4 of one loop at up to 4K, or a PNG at up to 5K, in the shape of a monitor, a
   laptop or a phone. Video needs a browser with WebCodecs, on https or localhost. Once a recording
   has a pace to go by, the dialog says about how long is left.
@@ -38,15 +41,20 @@ lies wholly in the picture. A pixel is inside if its center is.
   lie there, and still send waves beyond it.
 - The nets and the tiles' sway come back across a *soft edge* of 5 to 40 cm, which lies outside the
   rectangle. A patch doesn't come back at the picture's opposite edge.
-- Patches add no light and take none away.
-- *Darkening* takes a share from the color of the tiles and grout, and fades out across the soft edge.
-  Where patches or their edges overlap, the stronger darkening wins.
+- Patches add no light and take none away. The nets would seldom have put just calm water's light in a
+  patch, so all that remain are made brighter or dimmer together, frame by frame. On Lagoon with Icons
+  that's by up to 1%, and on Night swim with Icons, Clock and Dock by 6%. It grows as less water is left.
+- *Darkening* takes a share from the light that the tiles and grout reflect, and fades out across the
+  soft edge. Where patches or their edges overlap, the stronger darkening wins. Black tiles still glint
+  as any glaze does, so 100% shows as a very dark gray.
 - The chosen patch shows white text's contrast against its brightest pixel in a still of any size, by
   WCAG 2, rounded down to a tenth. **Make white text readable** sets the least darkening that gives 4.5.
 - Presets and shapes leave patches alone. Links and the remembered pool carry them, and older ones
   have none.
 - The search judges the light with its patches, so any change to one but its darkening changes the
-  pool. If they cover everything, there's nothing to search.
+  pool. If they cover everything, there's nothing to search. An answer that comes in the middle of a
+  slide or a drag is the step before it, for Undo.
+- A frame takes about 15% longer with a few patches, and 45% with four of the widest soft edges.
 
 ## Where the brief was silent
 
@@ -92,14 +100,19 @@ into a file is only tested.
 - **One loop later, the picture is the same to the last byte** (picture.stet). The list of frames to
   record is a run-up, which is thrown away, and then each frame once, in order (rhythm.stet). That the
   recorder follows that list is only tested.
-- **Ripples redistribute the light without adding any.** In every frame and at every size, the light
+- **Ripples and patches redistribute the light without adding any.** In every frame and at every size, the light
   on the floor adds up to exactly what calm water lets through, and no pixel's is negative
   (`light` in caustics.stet). So the meter's average is exactly 1. This rule stops at the floor. The
   colors have the tiles, the water's tint, a glint and a film-like exposure, and keep no fixed sum.
 - **With all ripples off, the floor is lit evenly.** Every pixel gets exactly the same light (also
   `light`). It's painted evenly too: within a picture, a pixel's red, green and blue depend only on the
-  floor's own color there (`render` in picture.stet). The tiles' colors, and how bright that light
-  makes them, are only tested.
+  floor's own color there (`render` in picture.stet). The tiles' colors, their darkening, and how bright
+  that light makes them, are only tested.
+- **Inside a patch nothing moves.** In every frame, at every size and in any water, each pixel whose
+  center is in a patch has the red, green and blue that it has with all ripples off (`patches_hold_still`
+  in picture.stet). The soft edge, and that the nets go on beyond it, are only tested.
+- **A move or a resize goes as far as it's asked to, or stops at a limit,** and changes nothing else
+  about the patch (patch.stet). Turning a drag or a key into that request is only tested.
 - **A search's scores don't go stale.** If a pool counts as the same as the one that was searched, it
   has the same score at every depth. The search's list has every depth once, and the pick from a list
   of scores is a highest one (focus.stet). The scoring is only tested, and so is the page's part:
@@ -107,7 +120,7 @@ into a file is only tested.
 
 ## What's checked as it runs
 
-- A link or a remembered pool is refused if a setting is out of range.
+- A link or a remembered pool is refused if a setting is out of range, or a patch breaks a limit.
 - A recording is refused unless the encoder gave back exactly one loop's count of frames.
 - A compact video is kept only if it neither snaps nor fades, going by every seventh row of each frame.
   It's proved that details which pass have no snap among them (video/evenness.stet). Measuring them is
@@ -119,6 +132,8 @@ By `stet test`:
 
 - The waves against a plain model of their heights, the bending against Snell's law, and the
   gathering against single rays and a lens's focal length. The tiles, tints and fringes by examples.
+- Soft edges and darkening against a plain model, and the contrast against every pixel that's drawn in
+  a patch. Pools without patches against checksums from before there were any.
 - The controls, dragging, Undo, the search, links and storage, by page tests that read back the
   figures and the canvas.
 - That each picture given to the encoder is the right frame (a `tested claim` in recorder.stet), a
@@ -131,26 +146,28 @@ By the scripts in test/, on the built site with real workers:
   pools drawn at random.
 - The time that a recording says is left, against the clock.
 - A 5K still in each shape against the canvas, and an HD one to the last bit.
+- Patches in HD stills, the contrast in a 5K one, and that a patch holds still in a video of Lagoon.
 - The notices for a browser that can't draw, search or save, and a frame that's late or lost.
 - That the link is the same, and opens its pool, whether the clipboard works, refuses or is missing.
 - Filling the screen and leaving it faster than the browser can follow.
 
 slow/every_video.py saves a two-second video in every shape and size, and compares five frames of each.
 slow/every_seam.py looks for a snap in the six presets, in Lagoon at 300 cm and in 30 more drawn pools.
-They take ten and twenty minutes, so run them by hand, after `stet build`, when the recorder or a size
-changes.
+slow/patch_videos.py checks that a patch holds still in each codec, and in the busiest water. They take
+ten, twenty and three minutes, so run them by hand, after `stet build`, when the recorder or a size changes.
 
 No test saves a video of over 20 seconds, or uses another player. Some players pause as they start over.
 
 ## The code
 
 In site/src, pool/ is the rules and the rendering, which runs as Wasm in workers. A frame goes through
-`rhythm`, `surface`, `refraction`, `caustics` and `picture`, in that order. video/ writes MP4 files
-and judges their detail, views/ is the markup, and the files beside them hold the page's state.
+`rhythm`, `surface`, `refraction`, `caustics`, `stilling` and `picture`, in that order. video/ writes MP4
+files and judges their detail, views/ is the markup, and the files beside them hold the page's state.
 While the loop plays, it's drawn as finely as the device can keep up with, and it sharpens when it's
 paused.
 
 The page uses Stet's look, icons, dialog, tabs, toasts, tooltips, a popover, shortcuts and extra/undo.
 It leaves out extra/data_table, since the loop's few rows are drawings with nothing to sort;
-extra/zoomable and extra/gestures, since the picture is never panned or zoomed; and extra/panes, since
-the settings need no more room than they have.
+extra/zoomable and extra/gestures, since the picture is never panned or zoomed; the cropper, which moves
+a picture under one fixed frame, where patches are several frames on a fixed picture; and extra/panes,
+since the settings need no more room than they have. `palette.contrast` isn't in this copy of Stet.
