@@ -78,6 +78,11 @@ class Page(Tab):
         width, height = self.pixels_at(size)
         file = self.browser.downloads / f"pool-{width}x{height}.{extension}"
         self.click("Save…", {"mp4": "Looping video", "png": "Still"}[extension], size, "Download")
-        outcome = until(file.name, lambda: self.text("dialog [role=alert]") or file.exists(), 480)
+
+        # Chromium holds the name with an empty file, and then moves the whole download onto it.
+        def has_arrived():
+            return file.exists() and file.stat().st_size > 0
+
+        outcome = until(file.name, lambda: self.text("dialog [role=alert]") or has_arrived(), 480)
         assert outcome is True, f"{file.name}: {outcome}"
         return file
