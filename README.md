@@ -31,6 +31,24 @@ tried in Chromium.
 - If the clipboard is refused or missing, as it is on plain http, the link is shown and selected, to
   copy by hand. It stays until it's dismissed.
 
+## The pace
+
+The pace multiplies every ripple's rhythm, including those that are added or switched on later. It
+runs from 25% to 200% in steps of 5, and is 100% at first.
+
+- Each Rhythm slider keeps its own figure, so sliding the pace anywhere and back leaves the pool just as
+  it was. When the pace isn't 100%, a line under that slider says what the rhythm comes to.
+- That figure isn't rounded: 17 a minute at 35% asks for 5.95. It's nudged to fit the loop as any rhythm
+  is, so a small step of the pace may change no wave, and waves don't all change at the same step.
+- The allowed counts of cycles stay as they are. However slow the pace, a wave makes one cycle in a
+  loop, and a longer loop lets it go slower. However fast, it makes no more than 90 a minute, so 60 at
+  200% comes to 120 and runs at 90. The page shows both the count that's asked for and the one that's used.
+- The picture, stills, videos and full screen follow the pace. The loop's length and a video's 30 frames
+  a second don't change. At 100%, a pool has the picture that it had before there was a pace.
+- One slide is one step of Undo, and for the search it changes the pool. A preset puts it back to 100%.
+- Links and the remembered pool carry it, and older ones open at 100%. One whose pace is out of range or
+  off its steps is refused.
+
 ## Quiet patches
 
 A patch is a rectangle where the floor lies as it does under calm water, for icons or a clock to sit
