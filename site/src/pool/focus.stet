@@ -45,7 +45,7 @@ pub fn has_lines(scene: Scene) -> Bool {
 // of cycles, they would catch it in the same few poses.
 fn moment_count(scene: Scene) -> Int {
   rippling = scene.ripples.filter(ripple => ripple.is_on)
-  cycles = rippling.map(ripple => rhythm.cycles_per_loop(ripple.tempo, scene.seconds))
+  cycles = rippling.map(ripple => rhythm.cycles_per_loop(ripple.tempo, scene.pace, scene.seconds))
   var count = fewest_moments
   while cycles.any(each => each.gcd(count) > 1) { count += 1 }
   count

@@ -1,3 +1,4 @@
+import ../helpers { test_pool }
 import ./floor { Span }
 import ./patch { Spot }
 import ./rhythm { LoopSeconds, Tempo }
@@ -40,6 +41,12 @@ test "a lone ripple's score doesn't depend on its rhythm or the loop's length" {
   for cycles in 1..=rhythm.most_cycles(seconds) {
     expect (lone_ring(cycles * 60 / seconds, seconds, depth) / expected - 1.0).abs() < 0.05
   }
+}
+
+// At 175% these make 7 and 14 cycles, which seven moments would always catch in the same pose.
+test "a score goes by the rhythms that the pace comes to" {
+  expect try_depth(test_pool(pace: 175), 115) == try_depth(test_pool(slower: 35), 115)
+  expect not are_alike(test_pool(pace: 95), test_pool())
 }
 
 // A line of light, and beside it a speck of this many suns.

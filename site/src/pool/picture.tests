@@ -1,3 +1,4 @@
+import ../helpers { test_pool }
 import ./patch { Patch, Spot }
 import ./patch_model { is_inside }
 import ./presets { Preset }
@@ -238,4 +239,25 @@ test "a pool without patches has the picture that it had before there were any" 
 test "with all ripples off, patches leave the meter at 1" {
   scene = with_ripples_off(wildest(:wide, [Patch { ..Spot.icons.patch, darkening: 69 }]))
   expect render(scene, 0, 2).meter == Meter { darkest: 1.0, average: 1.0, brightest: 1.0 }
+}
+
+test "at half the pace, the picture takes twice as long to get to the same place" {
+  expect render(test_pool(pace: 50), 60, 2) == render(test_pool(), 30, 2)
+  expect render(test_pool(pace: 50), 60, 2) != render(test_pool(), 60, 2)
+}
+
+test "at another pace, every frame is that of a pool whose rhythms were multiplied by hand" {
+  set_time_limit(5m)
+  (pace, slower) = each((150, 30), (25, 5), (200, 40))
+  (paced, by_hand) = (test_pool(pace: pace), test_pool(slower: slower))
+  for frame in 0..360 {
+    expect render(paced, u16(frame), 1) == render(by_hand, u16(frame), 1)
+  }
+}
+
+test "a pool from before there was a pace has the picture that it had" {
+  patch = Patch { ..Spot.icons.patch, darkening: 40 }
+
+  // In 10 seconds its first ripple asks for 2.5 cycles, which is a tie.
+  expect checksum(Scene { ..Preset.lido.scene(), seconds: 10, patches: [patch] }) == 542295769
 }

@@ -8,8 +8,11 @@ const most_cycles_per_minute = 90
 
 pub type LoopSeconds = Int where 2 <= it <= 30
 
-// The rhythm that someone asks for, in cycles a minute.
+// The rhythm that someone gives a ripple, in cycles a minute.
 pub type Tempo = Int where 1 <= it <= most_cycles_per_minute
+
+// A wave is asked for this share of its tempo.
+pub type PacePercent = Int where 25 <= it <= 200 and it % 5 == 0
 
 pub fn frame_count(seconds: LoopSeconds) -> Int { seconds * frames_per_second }
 pub fn most_cycles(seconds: LoopSeconds) -> Int { most_cycles_per_minute * seconds / 60 }
@@ -19,42 +22,60 @@ spec fn is_allowed(cycles: Int, seconds: Int) -> Bool {
   cycles >= 1 and cycles * 60 <= 90 * seconds
 }
 
-// How far a count is from the one that was asked for, in sixtieths of a cycle.
-spec fn miss(cycles: Int, tempo: Int, seconds: Int) -> Int {
-  max(cycles * 60 - tempo * seconds, tempo * seconds - cycles * 60)
+// How far a count is from the one that was asked for, in six-thousandths of a cycle.
+spec fn miss(cycles: Int, tempo: Int, pace: Int, seconds: Int) -> Int {
+  max(cycles * 60 * 100 - tempo * pace * seconds, tempo * pace * seconds - cycles * 60 * 100)
 }
 
 // The allowed count of cycles that's nearest the one asked for. A tie goes to the slower count.
-pub fn cycles_per_loop(tempo: Tempo, seconds: LoopSeconds) -> Int {
+pub fn cycles_per_loop(tempo: Tempo, pace: PacePercent, seconds: LoopSeconds) -> Int {
   claim is_allowed(result, seconds)
   claim every other: Int {
-    if is_allowed(other, seconds) { miss(result, tempo, seconds) <= miss(other, tempo, seconds) }
+    if is_allowed(other, seconds) {
+      miss(result, tempo, pace, seconds) <= miss(other, tempo, pace, seconds)
+    }
   }
 
-  claim every slower in 1..result { miss(result, tempo, seconds) < miss(slower, tempo, seconds) }
+  claim every slower in 1..result {
+    miss(result, tempo, pace, seconds) < miss(slower, tempo, pace, seconds)
+  }
 
-  nearest = (tempo * seconds + 29) / 60
+  // This is the only rounding, so the paced rhythm needn't be a whole number a minute.
+  nearest = (tempo * pace * seconds + 2999) / 6000
   nearest.clamp(1, most_cycles(seconds))
 }
 
 // How far through its cycle a wave is at a frame, where a whole cycle is `frame_count(seconds)`.
-pub fn phase(tempo: Tempo, seconds: LoopSeconds, frame: u16) -> Int {
+pub fn phase(tempo: Tempo, pace: PacePercent, seconds: LoopSeconds, frame: u16) -> Int {
   claim 0 <= result < frame_count(seconds)
 
-  cycles_per_loop(tempo, seconds) * Int(frame) % frame_count(seconds)
+  cycles_per_loop(tempo, pace, seconds) * Int(frame) % frame_count(seconds)
 }
 
 // One loop later, every wave is exactly where it was.
-pub proof fn phase_repeats(tempo: Tempo, seconds: LoopSeconds, frame: u16, later: u16) {
+pub proof fn phase_repeats(
+  tempo: Tempo,
+  pace: PacePercent,
+  seconds: LoopSeconds,
+  frame: u16,
+  later: u16,
+) {
   require later == frame + frame_count(seconds)
-  claim phase(tempo, seconds, later) == phase(tempo, seconds, frame)
+  claim phase(tempo, pace, seconds, later) == phase(tempo, pace, seconds, frame)
 }
 
 // No wave ever jumps. The step from the last frame to the first is the same as every other step.
-pub proof fn phase_never_jumps(tempo: Tempo, seconds: LoopSeconds, frame: u16, next: u16) {
+pub proof fn phase_never_jumps(
+  tempo: Tempo,
+  pace: PacePercent,
+  seconds: LoopSeconds,
+  frame: u16,
+  next: u16,
+) {
   require frame < frame_count(seconds), next == (frame + 1) % frame_count(seconds)
-  claim phase(tempo, seconds, next)
-    == (phase(tempo, seconds, frame) + cycles_per_loop(tempo, seconds)) % frame_count(seconds)
+  claim phase(tempo, pace, seconds, next)
+    == (phase(tempo, pace, seconds, frame) + cycles_per_loop(tempo, pace, seconds))
+      % frame_count(seconds)
 }
 
 // The loop's last few frames, and then each of its frames once. The first isn't repeated at the

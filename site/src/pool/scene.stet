@@ -2,7 +2,7 @@
 // and a direction goes clockwise from the top of the picture.
 import json { Json }
 import ./patch { Patches }
-import ./rhythm { LoopSeconds, Tempo }
+import ./rhythm { LoopSeconds, PacePercent, Tempo }
 
 pub const most_ripples = 8
 
@@ -66,6 +66,7 @@ pub data Scene {
   sun_height: SunHeight = 70,
   sun_direction: Direction = 315,
   seconds: LoopSeconds = 12,
+  pace: PacePercent = 100,
   shape: Shape = :wide,
   glaze: Glaze = :aqua,
   tile_size: TileSize = :small,

@@ -58,7 +58,7 @@ pub fn slopes(scene: Scene, frame: u16) -> List<Vector> {
 
 // Time reaches the water through these alone, so the water repeats whenever they do.
 fn phases(scene: Scene, frame: u16) -> List<Int> {
-  scene.ripples.map(ripple => rhythm.phase(ripple.tempo, scene.seconds, frame))
+  scene.ripples.map(ripple => rhythm.phase(ripple.tempo, scene.pace, scene.seconds, frame))
 }
 
 pub proof fn water_repeats(scene: Scene, frame: u16, later: u16) {
@@ -66,11 +66,11 @@ pub proof fn water_repeats(scene: Scene, frame: u16, later: u16) {
   claim identical(slopes(scene, later), slopes(scene, frame))
 
   prove every ripple in scene.ripples {
-    rhythm.phase(ripple.tempo, scene.seconds, later)
-      == rhythm.phase(ripple.tempo, scene.seconds, frame)
+    rhythm.phase(ripple.tempo, scene.pace, scene.seconds, later)
+      == rhythm.phase(ripple.tempo, scene.pace, scene.seconds, frame)
   } by {
     // This is where a whole count of cycles is needed.
-    rhythm.phase_repeats(ripple.tempo, scene.seconds, frame, later)
+    rhythm.phase_repeats(ripple.tempo, scene.pace, scene.seconds, frame, later)
   }
 }
 

@@ -3,8 +3,7 @@
 fn plain_height(scene: Scene, frame: Int, x: F64, y: F64) -> F64 {
   var height = 0.0
   for ripple in scene.ripples.filter(each => each.is_on) {
-    cycles = rhythm.cycles_per_loop(ripple.tempo, scene.seconds)
-    turns = F64(cycles * frame) / F64(30 * scene.seconds)
+    turns = F64(plain_cycles(scene, ripple) * frame) / F64(30 * scene.seconds)
     for across in -2..=2 {
       for down in -2..=2 {
         dx = x - (F64(ripple.x) / 1000.0 + F64(across)) * F64(scene.shape.width)
@@ -15,6 +14,17 @@ fn plain_height(scene: Scene, frame: Int, x: F64, y: F64) -> F64 {
   }
 
   height
+}
+
+// Tries each allowed count, slowest first, against the ripple's rhythm times the pace.
+fn plain_cycles(scene: Scene, ripple: Ripple) -> Int {
+  asked = F64(ripple.tempo * scene.pace * scene.seconds) / (100.0 * 60.0)
+  var nearest = 1
+  for count in 1..=scene.seconds * 3 / 2 {
+    if (F64(count) - asked).abs() < (F64(nearest) - asked).abs() { nearest = count }
+  }
+
+  nearest
 }
 
 fn plain_wave(ripple: Ripple, turns: F64, dx: F64, dy: F64) -> F64 {

@@ -1,13 +1,13 @@
 // The loop's length, and how each wave's rhythm is nudged to fit it.
 import math { tau }
 import ./controls { Slider }
-import ../pool/rhythm { LoopSeconds, Tempo }
+import ../pool/rhythm { LoopSeconds, PacePercent, Tempo }
 import ../studio
 
 const trace_width = 360
 
 pub view LoopPanel() {
-  seconds = studio.scene.seconds
+  (pace, seconds) = (studio.scene.pace, studio.scene.seconds)
 
   <Slider
     label="Length"
@@ -24,8 +24,8 @@ pub view LoopPanel() {
   <ul>
     for index, ripple in studio.scene.ripples key index {
       if not ripple.is_on { continue }
-      cycles = rhythm.cycles_per_loop(ripple.tempo, seconds)
-      asked = asked_cycles(ripple.tempo, seconds)
+      cycles = rhythm.cycles_per_loop(ripple.tempo, pace, seconds)
+      asked = asked_cycles(ripple.tempo, pace, seconds)
 
       <li class="trace">
         <div>"Ripple {index + 1}"</div>
@@ -39,8 +39,8 @@ pub view LoopPanel() {
   </ul>
 }
 
-pub fn asked_cycles(tempo: Tempo, seconds: LoopSeconds) -> F64 {
-  (F64(tempo * seconds) / 60.0).round_to(2)
+pub fn asked_cycles(tempo: Tempo, pace: PacePercent, seconds: LoopSeconds) -> F64 {
+  (F64(tempo * pace * seconds) / 6000.0).round_to(2)
 }
 
 // The points of a wave that makes this many cycles across the drawing.

@@ -38,7 +38,7 @@ pub view RipplesPanel() {
 }
 
 view Settings(ripple: Ripple) {
-  seconds = studio.scene.seconds
+  (pace, seconds) = (studio.scene.pace, studio.scene.seconds)
 
   <Choice
     label="Kind"
@@ -89,8 +89,8 @@ view Settings(ripple: Ripple) {
     on.slide={adjust_chosen(it => it.tempo = value)}
   />
   <p class="hint nudge">
-    "Cycles in the {seconds} s loop: {asked_cycles(ripple.tempo, seconds)} asked for, "
-    <strong>"{rhythm.cycles_per_loop(ripple.tempo, seconds)}"</strong>
+    "Cycles in the {seconds} s loop: {asked_cycles(ripple.tempo, pace, seconds)} asked for, "
+    <strong>"{rhythm.cycles_per_loop(ripple.tempo, pace, seconds)}"</strong>
     " used."
   </p>
   <div class="row">
