@@ -1,4 +1,4 @@
-// The loop's length, and how each wave's rhythm is nudged to fit it.
+// The loop's length, the water's pace, and how each wave's rhythm is nudged to fit it.
 import math { tau }
 import ./controls { Slider }
 import ../pool/rhythm { LoopSeconds, PacePercent, Tempo }
@@ -16,6 +16,15 @@ pub view LoopPanel() {
     least={2}
     most={30}
     on.slide={studio.adjust(it => it.seconds = value)}
+  />
+  <Slider
+    label="Pace"
+    shown="{pace}%"
+    amount={pace}
+    least={25}
+    most={200}
+    step={5}
+    on.slide={studio.adjust(it => it.pace = value)}
   />
   <p class="hint">
     "So that they all repeat together, each wave gets the nearest whole number of cycles from 1 to "

@@ -88,6 +88,13 @@ view Settings(ripple: Ripple) {
     most={90}
     on.slide={adjust_chosen(it => it.tempo = value)}
   />
+  if pace != 100 {
+    <p class="hint paced">
+      "At {pace}% pace, that comes to "
+      <strong>"{F64(ripple.tempo * pace) / 100.0}/min"</strong>
+      "."
+    </p>
+  }
   <p class="hint nudge">
     "Cycles in the {seconds} s loop: {asked_cycles(ripple.tempo, pace, seconds)} asked for, "
     <strong>"{rhythm.cycles_per_loop(ripple.tempo, pace, seconds)}"</strong>

@@ -119,7 +119,7 @@ test "each slider runs from one end of its setting's range to the other" {
   for (slider, least, most) in [
     ("Sun height", 30, 90), ("Sun bearing", 0, 359), ("Depth", 20, 300), ("Strength", 1, 100),
     ("Wavelength", 8, 60), ("Reach", 20, 160), ("Heading", 0, 359), ("Rhythm", 1, 90),
-    ("Length", 2, 30), ("Frame", 0, 899),
+    ("Length", 2, 30), ("Pace", 25, 200), ("Frame", 0, 899),
   ] {
     if slider == "Length" { tab.click("Loop") }
     tab.press_in(slider, "home")
