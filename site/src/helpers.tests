@@ -46,6 +46,27 @@ pub fn open_patches(patches: Patches, width: Int = 352) -> BrowserTab {
   tab
 }
 
+// Opens this pool in a small window, at the Loop tab.
+pub fn open_loop(scene: Scene) -> BrowserTab {
+  tab = open_small(address: link_to(scene))
+  tab.click("Loop")
+  tab
+}
+
+// Drags the pace's thumb from 100% through each of these paces, and lets go.
+pub fn drag_pace(tab: BrowserTab, paces: [PacePercent]) {
+  // The thumb's middle stops 8 pixels short of each end.
+  step = (tab.bounding_box("Pace").width - 16.0) / 175.0
+  tab.point_at("Pace", 8.0 + 75.0 * step, 10.0)
+  tab.pointer_down()
+  for pace in paces {
+    tab.point_at("Pace", 8.0 + F64(pace - 25) * step, 10.0)
+    expect tab.value("Pace") == "{pace}"
+  }
+
+  tab.pointer_up()
+}
+
 // The chosen patch's left, top, width, height, soft edge and darkening.
 pub fn figures(tab: BrowserTab) -> Text { tab.texts(css("[role=tabpanel] .shown")).join(" ") }
 

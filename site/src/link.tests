@@ -1,5 +1,5 @@
 import test_tabs { css }
-import ./helpers { expect_picture, link_to, open_small }
+import ./helpers { expect_picture, link_to, open_loop, open_small, test_pool }
 import ./pool/patch { Spot }
 import ./pool/presets { Preset }
 import ./pool/scene { Ripple }
@@ -102,4 +102,42 @@ test "patches that are just within the limits are let in" {
   patch = `{"left":96,"top":96,"width":4,"height":4,"edge":40,"darkening":100}`
   scene = read_scene(codec.base64(`{"patches":[` + List.filled(4, patch).join(",") + "]}"))
   expect scene?.patches.size == 4
+}
+
+test "a link or a remembered pool from before there was a pace opens at 100%" {
+  older = `{"ripples":[{"x":300,"y":400,"tempo":15}],"depth":45,"seconds":10,"patches":[]}`
+  tab = open_loop(test_pool())
+  tab.type("Pace", "50")
+  tab.click("Ripples")
+  if each(true, false) {
+    tab.visit("/#pool={codec.base64(older)}")
+  } else {
+    tab.store(:local, "scene", older)
+    tab.reload()
+  }
+
+  tab.click("Loop")
+  expect tab.value("Pace") == "100"
+  tab.type("Frame", "40")
+  ripple = Ripple { x: 300, y: 400, tempo: 15 }
+  expect_picture(tab, Scene { ripples: [ripple], depth: 45, seconds: 10 }, frame: 40)
+}
+
+test "a link or a remembered pool is refused if its pace is out of range or off its steps" {
+  pool = `{"pace":` + each("20", "205", "52", "50.5") + "}"
+  tab = open_small()
+  tab.store(:local, "scene", pool)
+  tab.reload()
+  tab.visit("/#pool={codec.base64(pool)}")
+  expect tab.has_text(css(".toast"), "its pool couldn't be opened")
+  expect_picture(tab, Preset.lagoon.scene())
+}
+
+test "just the slider's 36 paces are let in" {
+  var paces = List<Int>()
+  for pace in -300..=300 {
+    if read_scene(codec.base64("\{\"pace\":{pace}\}")) is some(scene) { paces.push(scene.pace) }
+  }
+
+  expect paces == List.filled_by(36, step => 25 + 5 * step)
 }

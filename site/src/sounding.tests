@@ -1,5 +1,7 @@
 import test_tabs { BrowserTab, becomes_true, css }
-import ./helpers { expect_picture, lagoon_with, link_to, open_small }
+import ./helpers {
+  drag_pace, expect_picture, lagoon_with, link_to, open_loop, open_small, test_pool,
+}
 import ./pool/focus
 import ./pool/patch { Patch }
 import ./pool/presets { Preset }
@@ -51,6 +53,31 @@ test "a search stops if the ripples change under it" {
   tab.type("Strength", "90")
   wait_for_search(tab)
   expect tab.value("Depth") == "30" and tab.is_visible("The pool changed, so the search stopped.")
+}
+
+test "a drag of the pace hides the answer, and one Undo brings both back" {
+  set_time_limit(120s)
+  tab = open_loop(test_pool())
+  tab.click(button)
+  wait_for_search(tab)
+  (answer, depth) = (tab.texts(css(".peak")), tab.value("Depth"))
+  expect answer == ["{depth} cm"]
+  drag_pace(tab, [90, 70, 50])
+  expect tab.count(css(".sharpness rect")) == 0 and tab.count(css(".peak")) == 0
+  tab.click("Undo")
+  expect (tab.value("Pace"), tab.value("Depth")) == ("100", depth)
+  expect tab.texts(css(".peak")) == answer
+
+  drag_pace(tab, [25, 200, 100])
+  expect tab.texts(css(".peak")) == answer and not tab.is_disabled("Redo")
+}
+
+test "a search stops if the pace changes under it" {
+  tab = open_loop(test_pool())
+  tab.click(button)
+  tab.type("Pace", "95")
+  wait_for_search(tab)
+  expect tab.value("Depth") == "140" and tab.is_visible("The pool changed, so the search stopped.")
 }
 
 test "a search that was stopped partway gives no answer, even for the pool that it began on" {

@@ -1,6 +1,8 @@
 import json
 import test_tabs { BrowserTab, css }
-import ./helpers { expect_picture, lagoon_with, link_to, open_small, remembered }
+import ./helpers {
+  expect_picture, lagoon_with, link_to, open_loop, open_small, remembered, test_pool,
+}
 import ./pool/patch { Patch }
 import ./pool/presets { Preset }
 import ./pool/scene { Ripple }
@@ -32,6 +34,32 @@ test "a pool that was remembered before there were patches opens with none" {
   tab.store(:local, "scene", `{"ripples":[{"x":300,"y":400}],"depth":45,"glaze":"rose"}`)
   tab.reload()
   expect_picture(tab, Scene { ripples: [Ripple { x: 300, y: 400 }], depth: 45, glaze: :rose })
+}
+
+test "the pace outlasts a reload and a link, but a preset puts it back until Undo" {
+  tab = open_loop(test_pool())
+  tab.type("Pace", "150")
+  tab.click("Copy a link")
+  (_, code) = (tab.copied() else "").cut('#')
+  tab.reload()
+  for each_tab in [open_small(address: "/#{code else ""}", browser: "friend"), tab] {
+    each_tab.click("Loop")
+    expect each_tab.value("Pace") == "150"
+    each_tab.type("Frame", "20")
+    expect_picture(each_tab, test_pool(), frame: 30)
+  }
+
+  tab.click("Hammam")
+  expect tab.value("Pace") == "100" and remembered(tab) == Preset.hammam.scene()
+  tab.click("Undo")
+  expect tab.value("Pace") == "150" and remembered(tab) == test_pool(pace: 150)
+}
+
+test "a preset at another pace no longer counts as chosen, and choosing it again resets the pace" {
+  tab = open_loop(Scene { ..Preset.lagoon.scene(), pace: 50 })
+  expect tab.count(css(".gallery [aria-pressed=true]")) == 0
+  tab.click("Lagoon")
+  expect tab.value("Pace") == "100" and tab.texts(css(".gallery [aria-pressed=true]")) == ["Lagoon"]
 }
 
 test "the pool is still there after a reload" {

@@ -1,14 +1,8 @@
 import test_tabs { BrowserTab, css }
-import ../helpers { expect_picture, link_to, open_small, remembered, test_pool }
+import ../helpers { expect_picture, link_to, open_loop, open_small, remembered, test_pool }
 import ../pool/scene { Ripple, Scene }
 
 with test_tabs
-
-fn open_loop(scene: Scene) -> BrowserTab {
-  tab = open_small(address: link_to(scene))
-  tab.click("Loop")
-  tab
-}
 
 // The chosen ripple's Rhythm slider, and what's said under it.
 fn rhythm_shown(tab: BrowserTab) -> Text {
