@@ -55,7 +55,7 @@ task open_link {
     studio.look_at(shared)
 
     // While the pool is unchanged, only its address can bring it back after a reload.
-    await until studio.scene != shared
+    await until studio.settled != shared
   } else {
     toasts.show("That link is incomplete, so its pool couldn't be opened.", kind: :error)
   }

@@ -1,5 +1,7 @@
 import test_tabs { css }
-import ./helpers { expect_picture, link_to, open_loop, open_small, test_pool }
+import ./helpers {
+  drag_pace, expect_picture, link_to, open_loop, open_small, remembered, test_pool,
+}
 import ./pool/patch { Spot }
 import ./pool/presets { Preset }
 import ./pool/scene { Ripple }
@@ -46,6 +48,14 @@ test "a link's pool outlasts a reload, and is remembered once it's changed" {
   tab.click("Ripple 2")
   tab.reload()
   expect_picture(tab, Scene { ..Preset.night.scene(), depth: 45 })
+}
+
+test "a link's pool still outlasts a reload after its pace is dragged away and back" {
+  tab = open_loop(Preset.night.scene())
+  drag_pace(tab, [50, 100])
+  expect remembered(tab) is none
+  tab.reload()
+  expect_picture(tab, Preset.night.scene())
 }
 
 test "undoing a change to a link's pool puts one's own back in the browser's memory" {

@@ -17,6 +17,9 @@ var history = History<Version>.new()
 // This goes up at the end of every gesture, so a drag can tell that something has interrupted it.
 pub var gesture = 0
 
+// The scene without the gesture that's under way, which may yet come to nothing.
+pub live settled = @committed.scene
+
 pub live can_undo = @history.can_undo() or @scene != @committed.scene
 pub live can_redo = @history.can_redo()
 
