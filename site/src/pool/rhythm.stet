@@ -45,6 +45,34 @@ pub fn cycles_per_loop(tempo: Tempo, pace: PacePercent, seconds: LoopSeconds) ->
   nearest.clamp(1, most_cycles(seconds))
 }
 
+// At 100%, a wave gets the count that it got before there was a pace.
+pub proof fn full_pace_changes_nothing(tempo: Tempo, seconds: LoopSeconds) {
+  claim cycles_per_loop(tempo, 100, seconds)
+    == max(1, min((tempo * seconds + 29) / 60, 90 * seconds / 60))
+}
+
+// Setting the pace does just what multiplying the rhythm by hand would.
+pub proof fn pace_multiplies(
+  tempo: Tempo,
+  pace: PacePercent,
+  by_hand: Tempo,
+  seconds: LoopSeconds,
+) {
+  require by_hand * 100 == tempo * pace
+  claim cycles_per_loop(tempo, pace, seconds) == cycles_per_loop(by_hand, 100, seconds)
+}
+
+// Someone who lowers the pace to calm a pool never makes a wave livelier.
+pub proof fn lower_pace_is_never_faster(
+  tempo: Tempo,
+  lower: PacePercent,
+  pace: PacePercent,
+  seconds: LoopSeconds,
+) {
+  require lower <= pace
+  claim cycles_per_loop(tempo, lower, seconds) <= cycles_per_loop(tempo, pace, seconds)
+}
+
 // How far through its cycle a wave is at a frame, where a whole cycle is `frame_count(seconds)`.
 pub fn phase(tempo: Tempo, pace: PacePercent, seconds: LoopSeconds, frame: u16) -> Int {
   claim 0 <= result < frame_count(seconds)
