@@ -18,13 +18,13 @@ tried in Chromium.
   One that's only being held when the search ends can still be dragged, as the next step to undo.
 - The meter compares the light on the floor with calm water's. It says so itself when it's pressed
   or reached by Tab, and to a screen reader.
-- **Loop** has the loop's length, and shows how each rhythm was nudged to fit it.
+- **Loop** has the loop's length and the water's pace, and shows how each rhythm was nudged to fit.
 - **Patches** keeps parts of the floor calm, for icons or a clock. Add one, and drag its outline or its
   dots, or use the sliders. On an outline the arrow keys move it, with Shift they resize it, and Delete
   removes it. While that tab is open the outlines take the ripples' place, and a click adds no ripple.
 - **Save…** makes an MP4 of one loop at up to 4K, or a PNG at up to 5K, in the shape of a monitor, a
   laptop or a phone. Video needs a browser with WebCodecs, on https or localhost. Once a recording
-  has a pace to go by, the dialog says about how long is left.
+  is under way, the dialog says about how long is left.
 - F fills the screen, P plays or pauses, and Ctrl+Z undoes. The browser remembers the pool that you
   changed last, and the link button copies an address that opens it for someone else. Opening a link
   leaves your own pool remembered, until you change the link's.
@@ -115,6 +115,11 @@ into a file is only tested.
 - **Every wave gets a whole number of cycles per loop, and no allowed count is nearer the one asked
   for.** Its phase takes the same step from the last frame to the first as between any other two
   (rhythm.stet). That the water moves as its phases say is only tested.
+- **The pace multiplies a rhythm.** The count that's asked for is the rhythm times the pace, unrounded.
+  A wave gets the count that it would if its rhythm were multiplied by hand, and at 100% the one that it
+  got before there was a pace. Lowering the pace never speeds a wave up, and no pace stops one or takes
+  it past 90 a minute (rhythm.stet). That the picture, the search and the page's figures use the pool's
+  pace is only tested, and so is that the slider changes nothing else.
 - **One loop later, the picture is the same to the last byte** (picture.stet). The list of frames to
   record is a run-up, which is thrown away, and then each frame once, in order (rhythm.stet). That the
   recorder follows that list is only tested.
@@ -138,7 +143,8 @@ into a file is only tested.
 
 ## What's checked as it runs
 
-- A link or a remembered pool is refused if a setting is out of range, or a patch breaks a limit.
+- A link or a remembered pool is refused if a setting is out of range or off its steps, or a patch
+  breaks a limit.
 - A recording is refused unless the encoder gave back exactly one loop's count of frames.
 - A compact video is kept only if it neither snaps nor fades, going by every seventh row of each frame.
   It's proved that details which pass have no snap among them (video/evenness.stet). Measuring them is
@@ -152,6 +158,8 @@ By `stet test`:
   gathering against single rays and a lens's focal length. The tiles, tints and fringes by examples.
 - Soft edges and darkening against a plain model, and the contrast against every pixel that's drawn in
   a patch. Pools without patches against checksums from before there were any.
+- Every frame of a pool at three paces against one whose rhythms were multiplied by hand, and pools at
+  100% against checksums from before there was a pace.
 - The controls, dragging, Undo, the search, links and storage, by page tests that read back the
   figures and the canvas.
 - That each picture given to the encoder is the right frame (a `tested claim` in recorder.stet), a
@@ -165,6 +173,7 @@ By the scripts in test/, on the built site with real workers:
 - The time that a recording says is left, against the clock.
 - A 5K still in each shape against the canvas, and an HD one to the last bit.
 - Patches in HD stills, the contrast in a 5K one, and that a patch holds still in a video of Lagoon.
+- A still, a video and the full screen at half the pace, against stills at 100%.
 - The notices for a browser that can't draw, search or save, and a frame that's late or lost.
 - That the link is the same, and opens its pool, whether the clipboard works, refuses or is missing.
 - Filling the screen and leaving it faster than the browser can follow.
