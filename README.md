@@ -108,38 +108,37 @@ times the size, which for the largest is about 1 GB. There are three limits:
 
 ## The rules, and what's proved
 
-These are proved for all settings, in site/src/pool. A proof covers the calls that return, and that
-none panics is only tested. The proofs end at a frame's pixels, so getting those onto the canvas or
-into a file is only tested.
+These are proved for all settings, in site/src/pool. The proofs end at a frame's pixels, so the
+controls, the canvas and saved files are only tested. So is that the work always finishes, without a
+crash.
 
 - **Every wave gets a whole number of cycles per loop, and no allowed count is nearer the one asked
-  for.** Its phase takes the same step from the last frame to the first as between any other two
-  (rhythm.stet). That the water moves as its phases say is only tested.
-- **The pace multiplies a rhythm.** The count that's asked for is the rhythm times the pace, unrounded.
-  A wave gets the count that it would if its rhythm were multiplied by hand, and at 100% the one that it
-  got before there was a pace. Lowering the pace never speeds a wave up, and no pace stops one or takes
-  it past 90 a minute (rhythm.stet). That the picture, the search and the page's figures use the pool's
-  pace is only tested, and so is that the slider changes nothing else.
-- **One loop later, the picture is the same to the last byte** (picture.stet). The list of frames to
-  record is a run-up, which is thrown away, and then each frame once, in order (rhythm.stet). That the
-  recorder follows that list is only tested.
-- **Ripples and patches redistribute the light without adding any.** In every frame and at every size, the light
-  on the floor adds up to exactly what calm water lets through, and no pixel's is negative
-  (`light` in caustics.stet). So the meter's average is exactly 1. This rule stops at the floor. The
-  colors have the tiles, the water's tint, a glint and a film-like exposure, and keep no fixed sum.
-- **With all ripples off, the floor is lit evenly.** Every pixel gets exactly the same light (also
-  `light`). It's painted evenly too: within a picture, a pixel's red, green and blue depend only on the
-  floor's own color there (`render` in picture.stet). The tiles' colors, their darkening, and how bright
-  that light makes them, are only tested.
-- **Inside a patch nothing moves.** In every frame, at every size and in any water, each pixel whose
-  center is in a patch has the red, green and blue that it has with all ripples off (`patches_hold_still`
-  in picture.stet). The soft edge, and that the nets go on beyond it, are only tested.
-- **A move or a resize goes as far as it's asked to, or stops at a limit,** and changes nothing else
-  about the patch (patch.stet). Turning a drag or a key into that request is only tested.
-- **A search's scores don't go stale.** If a pool counts as the same as the one that was searched, it
-  has the same score at every depth. The search's list has every depth once, and the pick from a list
-  of scores is a highest one (focus.stet). The scoring is only tested, and so is the page's part:
-  running the search, and hiding its answer for any other pool.
+  for.** A wave moves on as far from the last frame to the first as between any other two
+  (rhythm.stet). That's proved of each wave's timing. That the water follows it is only tested.
+- **The pace multiplies a rhythm.** A wave gets the count that it would if its rhythm were multiplied by
+  hand, and at 100% the one that it got before there was a pace. Lowering the pace never speeds a wave
+  up, and no pace stops one or takes it past 90 a minute (rhythm.stet). That the picture, the search and
+  the page's figures use the pool's pace is only tested, and so is that the slider changes nothing else.
+- **One loop later, the picture is the same to the last byte** (picture.stet). The list of frames for a
+  video has each frame of the loop once, in order, after a few that warm up the encoder (rhythm.stet).
+  That the file holds just the loop's frames is only tested.
+- **Ripples and patches redistribute the light without adding any.** In every frame, the light on the
+  floor adds up to exactly what calm water lets through, and no pixel's is negative (caustics.stet). So
+  the meter's average is exactly 1. Where the light lands is only tested, and so are the meter's other
+  two figures. The rule is about the light before it's colored: red and blue fringes, the tiles, the
+  water's tint and the exposure come afterward, so the picture's own brightness can vary.
+- **With all ripples off, the floor is lit evenly.** Every pixel gets exactly the same light
+  (caustics.stet), and two spots of floor that have the same color look the same (picture.stet). The
+  tiles' colors, their darkening, and how bright the light makes them, are only tested.
+- **Inside a patch nothing moves.** In every frame and in any water, each pixel whose center is in a
+  patch has the color that it has with all ripples off (picture.stet). A video's compression can still
+  change it slightly. The soft edge, and that the nets go on beyond it, are only tested.
+- **A patch moves or resizes as far as it's asked to, or stops at a limit,** and nothing else about it
+  changes (patch.stet). Which sides a handle pulls, and how far a drag or a key asks for, are only tested.
+- **The search picks a depth with the highest score, from a list that has every depth.** A change to
+  the pool that keeps the search's answer can't alter any score (focus.stet). That a higher score means
+  sharper lines is only tested. So is the page's part: trying the whole list, and hiding the answer
+  after any other change.
 
 ## What's checked as it runs
 
@@ -147,8 +146,9 @@ into a file is only tested.
   breaks a limit.
 - A recording is refused unless the encoder gave back exactly one loop's count of frames.
 - A compact video is kept only if it neither snaps nor fades, going by every seventh row of each frame.
-  It's proved that details which pass have no snap among them (video/evenness.stet). Measuring them is
-  only tested, and so is a video whose frames are stored by themselves.
+  It's proved that this check lets no snap through in the figures that it's given (video/evenness.stet).
+  Measuring them, and the check for fading, are only tested. A video that starts again with every frame
+  stored by itself is saved without either check.
 
 ## What's only tested
 
