@@ -67,3 +67,61 @@ I found three bugs, all in uncommon cases. No proved rule failed.
   remembered pool that was cut short. Undo and full screen in the middle of a slide or a drag.
 
 I tried no other browser, no real phone, and no video that was larger than Small or longer than 7 s.
+
+## 2027-01-08, second review, at d521984
+
+I read the code and used the built site in Chromium, looking where the first review didn't: at large
+and long videos, long runs, failures partway, and two things happening at once. I found one more bug,
+in a rare case. No proved rule failed. The code hasn't changed since the first review, so its three
+bugs are still open.
+
+### Bug
+
+**4. A search that ends after a link has opened replaces your own pool with the link's.**
+
+- Input: choose Hammam and copy its link. Make the pool your own, with Rose glaze and large tiles. Press
+  **Find the sharpest depth**, and open the link in that tab before the search ends, which takes a few
+  seconds. Touch nothing else, wait for the search, and reload.
+- Right answer: your Rose pool is still remembered. README says that opening a link leaves it so until
+  you change the link's, and this search was asked of your own pool, before the link was opened.
+- What it did: the link's pool went from 140 cm to 115 cm by itself, and its address was cleared. The
+  reload opened Jade mosaic at 115 cm, with nothing to undo. The Rose pool was gone, with no warning.
+  It's rare, since the link has to have the same water and depth as the pool that's being searched.
+
+### For the owner to decide
+
+- **Should Download wait for a search that's running?** Set Lagoon to 40 cm and a 4 s loop, start a
+  search, and save a Small video at once. The page moves to 110 cm behind the dialog and then says
+  "Saved", but the video is of 40 cm. Its first frame's detail is 1.67, as at 40 cm, and 110 cm gives 2.24.
+- **Should "Make white text readable" allow for video?** README gives the contrast for stills alone, but
+  the page doesn't say so. Lagoon with Clock shows 4.5, and its HD video has 4.0, with 3% of the patch's
+  pixels under 4.5. The busiest water on Sand mosaic has 3.9 in Small.
+- **Should Back leave a link's pool?** Open a link in the tab that has your own pool, and press the
+  browser's Back. The address is the plain one again, but the link's pool stays, so the next change
+  replaces your own. Undo is the way back, as in the first review's first question.
+- **May the full screen crop a patch away?** It crops a picture that isn't the screen's shape, and
+  README doesn't say so. A 21:9 pool on a 16:10 screen loses the whole of its Icons patch.
+- **Should the meter's Brightest depend on the window?** Lagoon's first frame, paused, reads 34.7× in a
+  window 352 pixels wide, 131.6× at 1280 and 301.0× at 2560. Darkest and Average stay the same.
+
+### Tried, and found right
+
+- The largest video: the busiest water for 30 s in 21:9 at 4K. It took 34 minutes on a busy machine and
+  909 MB, had all 900 frames, and its detail never changed by more than 2%.
+- Lagoon in HD and for 30 s at 25%, calm mosaic in HD, the busiest water in HD with a patch, and the
+  busiest phone at 4K. None snapped, or was larger than README says. In the busiest, the patch changed
+  by up to 1.8 levels from one frame to the next, and in the slow Lagoon by 0.5.
+- A recording whose tab was hidden and frozen for two minutes, one whose encoder was closed partway, one
+  whose decoder was, and one during which a link was opened. Each saved a whole loop.
+- Twenty minutes of play in full screen, which drew 32,000 frames with no growth in memory.
+- 880 random clicks, drags and keys, some of the keys in the middle of a drag. Each slider matched its
+  figure, the remembered pool matched the page, and Undo and Redo reached both ends exactly.
+- Two fingers on two markers, or on a marker and a slider. Double clicks on Save…, on Cancel and to
+  leave the full screen. Keys after the focused marker was deleted, and 152 steps of Undo from a link.
+- Storage that's full, which the page reports, or denied, where it still runs.
+- The search on Lagoon at other paces, lengths and shapes, and on eight ripples whose counts of cycles
+  make it judge many moments, which took 19 s. The contrast on four overlapping patches of mosaic.
+- Touch windows of 320 × 568, 740 × 340 and 900 × 420. None slides sideways, though the last cuts the
+  end off the word "Patches".
+
+I tried no other browser or video player, no real phone, and no hardware encoder.
