@@ -25,8 +25,14 @@ pub fn remembered(tab: BrowserTab) -> Scene? {
 }
 
 // Opens the page paused at its first frame, as it is for someone who has asked for less motion.
-pub fn open_paused(address: Str = "/", browser: Str = "tab", width: Int = 1280) -> BrowserTab {
+pub fn open_paused(
+  address: Str = "/",
+  browser: Str = "tab",
+  width: Int = 1280,
+  is_touch: Bool = false,
+) -> BrowserTab {
   tab = open_blank_tab(browser: browser)
+  if is_touch { tab.add_touch_screen() }
   tab.set_reduced_motion(true)
   tab.resize(width, 800)
   tab.visit(address)
@@ -38,6 +44,8 @@ pub fn open_paused(address: Str = "/", browser: Str = "tab", width: Int = 1280) 
 pub fn open_small(address: Str = "/", browser: Str = "tab") -> BrowserTab {
   open_paused(address: address, browser: browser, width: 352)
 }
+
+pub fn open_phone() -> BrowserTab { open_paused(width: 352, is_touch: true) }
 
 // Opens Lagoon with these patches, ready to work on them.
 pub fn open_patches(patches: Patches, width: Int = 352) -> BrowserTab {
@@ -53,14 +61,22 @@ pub fn open_loop(scene: Scene) -> BrowserTab {
   tab
 }
 
+fn limit(tab: BrowserTab, slider: Str, end: Str) -> F64 {
+  (tab.attribute(slider, end) else "").to_float() else panic("a slider has two ends")
+}
+
+// An amount's distance from its slider's left. The thumb's middle stops 8 pixels short of each end.
+pub fn along(tab: BrowserTab, slider: Str, amount: Int) -> F64 {
+  (least, most) = (limit(tab, slider, "min"), limit(tab, slider, "max"))
+  8.0 + (tab.bounding_box(slider).width - 16.0) * (F64(amount) - least) / (most - least)
+}
+
 // Drags the pace's thumb from 100% through each of these paces, and lets go.
 pub fn drag_pace(tab: BrowserTab, paces: [PacePercent]) {
-  // The thumb's middle stops 8 pixels short of each end.
-  step = (tab.bounding_box("Pace").width - 16.0) / 175.0
-  tab.point_at("Pace", 8.0 + 75.0 * step, 10.0)
+  tab.point_at("Pace", along(tab, "Pace", 100), 10.0)
   tab.pointer_down()
   for pace in paces {
-    tab.point_at("Pace", 8.0 + F64(pace - 25) * step, 10.0)
+    tab.point_at("Pace", along(tab, "Pace", pace), 10.0)
     expect tab.value("Pace") == "{pace}"
   }
 
