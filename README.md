@@ -31,6 +31,15 @@ tried in Chromium.
 - If the clipboard is refused or missing, as it is on plain http, the link is shown and selected, to
   copy by hand. It stays until it's dismissed.
 
+## What changes your pool
+
+The remembered pool is replaced only by a change that you meant to make, or by undoing or redoing one.
+Looking at a link, leaving it and scrolling never replace it.
+
+- A finger's tap or slide on a setting's slider counts once it's lifted. If the touch becomes a scroll,
+  or is canceled, the pool is as it was, with no step of Undo. Undo during such a touch only takes it
+  back, and a search that it would stop waits to see how it ends.
+
 ## The pace
 
 The pace multiplies every ripple's rhythm, including those that are added or switched on later. It

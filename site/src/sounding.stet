@@ -31,6 +31,10 @@ fn try_every_depth(scene: Scene) {
   depths = focus.all_depths()
   for batch in depths.chunks(painter.lanes()) {
     tried = await all_of(batch, depth => await worker.run(() => engine.try_depth(scene, depth)))
+
+    // A finger that has moved a slider may turn out to be scrolling.
+    await until not studio.is_tentative
+      or (focus.are_alike(scene, studio.scene) and studio.scene.depth == scene.depth)
     if not focus.are_alike(scene, studio.scene) {
       return toasts.show("The pool changed, so the search stopped.")
     }

@@ -14,6 +14,11 @@ pub var scene = @saved.value
 var committed = Version { scene: @scene, remembered: @scene }
 var history = History<Version>.new()
 
+// What `commit` would keep. It's the scene without the slides that fingers have yet to finish.
+var intended = @scene
+var fingers = 0
+pub live is_tentative = @scene != @intended
+
 // This goes up at the end of every gesture, so a drag can tell that something has interrupted it.
 pub var gesture = 0
 
@@ -24,12 +29,32 @@ pub live can_undo = @history.can_undo() or @scene != @committed.scene
 pub live can_redo = @history.can_redo()
 
 pub fn adjust(make_change: fn(edit Scene)) {
-  var changed = copy @scene
-  make_change(edit changed)
-  @scene = changed
+  var shown = copy @scene, kept = copy @intended
+  make_change(edit shown)
+  make_change(edit kept)
+  @scene = shown
+  @intended = kept
 }
 
-pub fn commit() { step_to(Version { scene: @scene, remembered: @scene }) }
+// Shows what `slide` adjusts while a finger is on a slider, and keeps none of it.
+pub fn preview(slide: fn()) {
+  kept = copy @intended
+  slide()
+  @intended = kept
+}
+
+pub fn add_finger() { @fingers += 1 }
+
+pub fn remove_finger() {
+  @fingers -= 1
+  if @fingers == 0 { @scene = @intended }
+}
+
+pub fn commit() {
+  shown = copy @scene
+  step_to(Version { scene: @intended, remembered: @intended })
+  @scene = shown
+}
 
 pub fn change(make_change: fn(edit Scene)) {
   commit()
@@ -39,10 +64,11 @@ pub fn change(make_change: fn(edit Scene)) {
 
 // Makes a change as a step of its own, before the gesture that's under way, which then goes on.
 pub fn change_beneath(make_change: fn(edit Scene)) {
-  (unfinished, number) = (copy @scene, @gesture)
+  (shown, kept, number) = (copy @scene, copy @intended, @gesture)
   revert()
   change(make_change)
-  @scene = unfinished
+  @scene = shown
+  @intended = kept
   @gesture = number
   adjust(make_change)
 }
@@ -57,6 +83,7 @@ pub fn look_at(shared: Scene) {
 pub fn revert() { settle(copy @committed) }
 
 pub fn undo() {
+  if @is_tentative { return revert() }
   commit()
   var earlier = copy @committed
   @history.undo(edit earlier)
@@ -81,4 +108,5 @@ fn settle(version: Version) {
   if version.remembered != @committed.remembered { @saved.set(version.remembered) }
   @committed = version
   @scene = version.scene
+  @intended = version.scene
 }

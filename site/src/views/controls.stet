@@ -1,5 +1,10 @@
 // The controls that the panels are made of.
+import browser
 import ../studio
+
+// A finger moves a slider as soon as it lands, but the browser may yet take the touch over, as it
+// does to scroll. The slider can go on following the finger even then.
+type Touch = off | sliding | taken_over
 
 // One slide is one gesture, so `on.slide` should call `studio.adjust`.
 pub view Slider(
@@ -11,6 +16,37 @@ pub view Slider(
   step: Int = 1,
   on.slide: Int,
 ) {
+  var touch = Touch.off
+
+  task hold_preview {
+    run while @touch == :sliding
+
+    studio.add_finger()
+    on_exit(() => studio.remove_finger())
+    await until false
+  }
+
+  // A finger that lands during a scroll has no pointerdown. Unless it's passive, a listener for
+  // this changes which touches scroll.
+  fn hear_late_fingers(input: HTMLInputElement) {
+    input.on_touchstart(_ => if @touch == :off { @touch = :taken_over }, passive: true)
+  }
+
+  fn follow(to: Int) {
+    match @touch {
+      :off => on.slide(to)
+      :sliding => studio.preview(() => on.slide(to))
+      :taken_over => {}
+    }
+  }
+
+  fn finish_touch() {
+    if @touch != :sliding { return }
+    @touch = :off
+    on.slide(amount)
+    studio.commit()
+  }
+
   <label class="setting">
     <span>{label}</span>
     <input
@@ -21,8 +57,14 @@ pub view Slider(
       max={most}
       step={step}
       value={amount}
-      on.input={on.slide(value)}
+      on.input={follow(value)}
       on.change={studio.commit()}
+      on.pointerdown={@touch = if event.touch or event.pen { :sliding } else { :off }}
+      on.pointerup={finish_touch()}
+      on.pointercancel={if @touch == :sliding { @touch = :taken_over }}
+      on.mount={hear_late_fingers(element)}
+      on.touchend={@touch = :off}
+      on.touchcancel={@touch = :off}
     />
     <span class="shown">{shown}</span>
   </label>
