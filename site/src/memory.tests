@@ -1,5 +1,7 @@
-import test_tabs { BrowserTab }
-import ./helpers { expect_picture, link_to, open_small }
+import json
+import random
+import test_tabs { BrowserTab, css }
+import ./helpers { expect_picture, link_to, open_small, remembered }
 import ./pool/presets { Preset }
 import ./pool/scene { Scene }
 
@@ -44,4 +46,130 @@ test "Undo in a link's tab leaves a pool that another tab has remembered since" 
   linked.click("Undo")
   expect_picture(linked, Preset.lagoon.scene())
   expect_after_reload(own, Scene { ..Preset.night.scene(), depth: 65 })
+}
+
+test "Undo leaves another tab's pool even if both tabs chose the same one" {
+  (own, linked) = open_both()
+  for tab in [linked, own] { tab.click("Night swim") }
+  linked.click("Undo")
+  expect_after_reload(own, Preset.night.scene())
+}
+
+test "of two pools that a link's changes replaced, Undo puts back the later" {
+  (own, linked) = open_both()
+  set_depth(linked, 200)
+  choose_night_swim(own)
+  set_depth(linked, 250)
+  for _ in 0..2 { linked.click("Undo") }
+  expect_after_reload(own, Scene { ..Preset.night.scene(), depth: 65 })
+}
+
+test "Undo leaves a pool that was remembered while the link's tab was asleep" {
+  (_, linked) = open_both()
+  set_depth(linked, 200)
+  linked.hide()
+  linked.store(:local, "scene", json.encode(Preset.night.scene()), is_heard: false)
+  linked.show()
+  linked.click("Undo")
+  expect remembered(linked) == Preset.night.scene()
+}
+
+// A plain model of one tab. A link's pool has `writes_before`, which is how long the log was when
+// it was changed.
+data Step { preset: Preset, is_link: Bool = false, is_change: Bool = false, writes_before: Int = 0 }
+data ModelTab { name: Int, steps: List<Step>, at: Int = 0 }
+
+// The remembered pool is the last in a log of these.
+data Write { author: Int, preset: Preset }
+
+fn ModelTab.shown(self) -> Preset { @steps[@at].preset }
+
+fn ModelTab.add(edit self, step: Step) {
+  @steps.truncate(@at + 1)
+  @steps.push(step)
+}
+
+fn ModelTab.look_at(edit self, preset: Preset) {
+  if preset != @shown() {
+    @add(Step { preset })
+    @at += 1
+  }
+
+  @steps[@at].is_link = true
+}
+
+fn ModelTab.choose(edit self, preset: Preset, edit log: List<Write>) {
+  if preset == @shown() { return }
+  @add(Step { preset, is_change: true })
+  @redo(edit log)
+}
+
+fn ModelTab.redo(edit self, edit log: List<Write>) {
+  if @at + 1 == @steps.size { return }
+  @steps[@at].writes_before = log.size
+  @at += 1
+  if @steps[@at].is_change { log.push(Write { author: @name, preset: @shown() }) }
+}
+
+fn ModelTab.undo(edit self, edit log: List<Write>) {
+  if @at == 0 { return }
+  @at -= 1
+  if not @steps[@at + 1].is_change { return }
+  if not @steps[@at].is_link { return log.push(Write { author: @name, preset: @shown() }) }
+
+  // What this tab has written since the link is struck out, back as far as another's work.
+  while log.size > @steps[@at].writes_before and log.last()?.author == @name { _ = log.pop() }
+}
+
+type Deed = open_link | choose | undo | redo | reopen
+
+const deeds: List<Deed> = [
+  :open_link, :open_link, :open_link, :choose, :choose, :choose, :choose,
+  :undo, :undo, :undo, :undo, :undo, :undo, :redo, :redo, :reopen,
+]
+
+// With so few pools, a link or a change is often of one that's showing or remembered.
+const pools: List<Preset> = [:lagoon, :hammam, :night, :shallows]
+
+test "whatever two tabs do by turns, they show and remember what a plain model does" {
+  set_time_limit(10m)
+  var dice = random.new(each(1, 2, 3))
+  tabs = [open_small(), open_small()]
+  tabs[0].click("Lido")
+  var log: List<Write> = [Write { author: -1, preset: :lido }]
+  var models = [0, 1].map(name => ModelTab { name, steps: [Step { preset: :lido }] })
+  for tab in tabs { tab.reload() }
+  var turn = 0
+  for number in 2..150 {
+    if dice.below(3) == 0 { turn = 1 - turn }
+    (tab, preset) = (tabs[turn], pools[dice.below(pools.size)])
+    edit model = models[turn]
+    match deeds[dice.below(deeds.size)] {
+      :open_link => {
+        tab.visit(link_to(preset.scene()))
+        model.look_at(preset)
+      }
+      :choose => {
+        tab.click(preset.label)
+        model.choose(preset, edit log)
+      }
+      :undo => {
+        tab.press("ctrl+z")
+        model.undo(edit log)
+      }
+      :redo => {
+        tab.press("ctrl+shift+z")
+        model.redo(edit log)
+      }
+      :reopen => {
+        tab.visit("/?elsewhere")
+        tab.visit("/")
+        model = ModelTab { name: number, steps: [Step { preset: log[log.size - 1].preset }] }
+      }
+    }
+
+    expect tab.texts(css(".gallery [aria-pressed=true]")) == [model.shown().label]
+    expect remembered(tab) == log.last()?.preset.scene()
+    expect tab.is_enabled("Undo") == (model.at > 0)
+  }
 }
