@@ -39,6 +39,9 @@ Looking at a link, leaving it and scrolling never replace it.
 - A finger's tap or slide on a setting's slider counts once it's lifted. If the touch becomes a scroll,
   or is canceled, the pool is as it was, with no step of Undo. Undo during such a touch only takes it
   back, and a search that it would stop waits to see how it ends.
+- Undoing back to a link's unchanged pool puts back the remembered pool that your change replaced. If
+  another tab has saved a pool since, that one stays, or comes back if you went on to replace it too.
+  To tell, each save is signed by its tab, under a second key in the browser's storage.
 
 ## The pace
 

@@ -1,17 +1,15 @@
 // The scene that's being worked on, and its history. A gesture, such as a drag, is any number of
 // calls of `adjust` and then one of `commit`, and Undo takes it back as one step.
-import storage
 import extra/undo { History }
-import ./pool/presets { Preset }
+import ./memory
 import ./pool/scene { Scene }
 
-live saved = storage.slot("scene", Preset.lagoon.scene())
+// A step of the history. `is_link` marks a link's unchanged pool. Only a step that `is_change`
+// touches the remembered pool, as it's taken, undone or redone.
+data Version { scene: Scene, is_link: Bool = false, is_change: Bool = false }
 
-// A step of the history. Its two pools differ while a link's is only being looked at.
-data Version { scene: Scene, remembered: Scene }
-
-pub var scene = @saved.value
-var committed = Version { scene: @scene, remembered: @scene }
+pub var scene = memory.pool
+var committed = Version { scene: @scene }
 var history = History<Version>.new()
 
 // What `commit` would keep. It's the scene without the slides that fingers have yet to finish.
@@ -52,7 +50,8 @@ pub fn remove_finger() {
 
 pub fn commit() {
   shown = copy @scene
-  step_to(Version { scene: @intended, remembered: @intended })
+  if @intended != @committed.scene { memory.keep(@intended, @committed.is_link) }
+  step_to(Version { scene: @intended, is_change: true })
   @scene = shown
 }
 
@@ -76,7 +75,8 @@ pub fn change_beneath(make_change: fn(edit Scene)) {
 // Shows someone else's pool, which isn't remembered unless it's changed.
 pub fn look_at(shared: Scene) {
   commit()
-  step_to(Version { ..@committed, scene: shared })
+  step_to(Version { scene: shared })
+  @committed.is_link = true
 }
 
 // Abandons the gesture that's under way.
@@ -86,14 +86,17 @@ pub fn undo() {
   if @is_tentative { return revert() }
   commit()
   var earlier = copy @committed
-  @history.undo(edit earlier)
+  if @history.undo(edit earlier) and @committed.is_change {
+    if earlier.is_link { memory.put_back() } else { memory.keep(earlier.scene, false) }
+  }
+
   settle(earlier)
 }
 
 pub fn redo() {
   commit()
   var later = copy @committed
-  @history.redo(edit later)
+  if @history.redo(edit later) and later.is_change { memory.keep(later.scene, @committed.is_link) }
   settle(later)
 }
 
@@ -105,7 +108,6 @@ fn step_to(next: Version) {
 
 fn settle(version: Version) {
   @gesture += 1
-  if version.remembered != @committed.remembered { @saved.set(version.remembered) }
   @committed = version
   @scene = version.scene
   @intended = version.scene
