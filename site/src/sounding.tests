@@ -1,4 +1,4 @@
-import test_tabs { BrowserTab, becomes_true, css }
+import test_tabs { BrowserTab, becomes_true, css, wait }
 import ./helpers {
   drag_pace, expect_picture, lagoon_with, link_to, open_loop, open_small, test_pool,
 }
@@ -124,4 +124,23 @@ test "playing, searching and editing all at once end in the right picture" {
   wait_for_search(tab)
   tab.type("Frame", "20")
   expect_picture(tab, Scene { ..Preset.lagoon.scene(), depth: 115, glaze: :jade }, frame: 20)
+}
+
+const stopped = "The pool changed, so the search stopped."
+
+test "a search of one's own pool stops when a link with the same water is opened" {
+  set_time_limit(120s)
+  tab = open_small()
+  for step in ["Hammam", "Copy a link", "Tiles and shape", "Rose glaze", "Large", button] {
+    tab.click(step)
+  }
+
+  address = "/#{(tab.copied() else "").cut('#').1 else ""}"
+  tab.visit(address)
+  wait_for_search(tab)
+  expect tab.is_visible(stopped)
+  wait(10s)
+  expect_picture(tab, Preset.hammam.scene())
+  expect tab.address() == address
+  expect_picture(open_small(), Scene { ..Preset.hammam.scene(), glaze: :rose, tile_size: :large })
 }
