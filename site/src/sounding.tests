@@ -1,6 +1,6 @@
 import test_tabs { BrowserTab, becomes_true, css, wait }
 import ./helpers {
-  drag_pace, expect_picture, lagoon_with, link_to, open_loop, open_small, test_pool,
+  drag_pace, expect_picture, lagoon_with, link_to, open_loop, open_small, remembered, test_pool,
 }
 import ./pool/focus
 import ./pool/patch { Patch }
@@ -143,4 +143,62 @@ test "a search of one's own pool stops when a link with the same water is opened
   expect_picture(tab, Preset.hammam.scene())
   expect tab.address() == address
   expect_picture(open_small(), Scene { ..Preset.hammam.scene(), glaze: :rose, tile_size: :large })
+}
+
+// Every pool that these lead to has Hammam's water, so the water can't tell them apart.
+type Move = open_link | open_other_link | open_broken_link | glaze | undo | redo
+
+fn make(tab: BrowserTab, move: Move) {
+  match move {
+    :open_link => tab.visit(link_to(Preset.hammam.scene()))
+    :open_other_link => tab.visit(link_to(Scene { ..Preset.hammam.scene(), glaze: :sand }))
+    :open_broken_link => tab.visit("/#pool=eyJy")
+    :glaze => tab.click("Slate glaze")
+    :undo => tab.click("Undo")
+    :redo => tab.click("Redo")
+  }
+}
+
+// Starts from one's own Hammam in Rose.
+fn search_between(before: [Move], during: [Move]) -> BrowserTab {
+  tab = open_small()
+  for step in ["Hammam", "Tiles and shape", "Rose glaze"] { tab.click(step) }
+  for move in before { make(tab, move) }
+  tab.click(button)
+  for move in during { make(tab, move) }
+  expect tab.is_visible("Trying every depth…")
+  tab
+}
+
+const ways_to_another_pool: List<(List<Move>, List<Move>)> = [
+  ([], [:open_link]),
+  ([], [:open_link, :undo]),
+  ([:undo], [:open_link]),
+  ([:open_link], [:open_other_link]),
+  ([:open_link], [:undo]),
+  ([:open_link], [:undo, :redo]),
+  ([:open_link, :undo], [:redo]),
+  ([:open_link, :glaze], [:undo]),
+  ([:open_link, :glaze], [:open_link]),
+  ([:open_link, :open_other_link], [:undo]),
+]
+
+test "however a link is opened or left during a search, the search stops and changes nothing" {
+  set_time_limit(10m)
+  (before, during) = ways_to_another_pool[each(0..ways_to_another_pool.size)]
+  tab = search_between(before, during)
+  (address, own) = (tab.address(), remembered(tab))
+  wait_for_search(tab)
+  expect tab.is_visible(stopped)
+  expect (tab.value("Depth"), tab.address(), remembered(tab)) == ("140", address, own)
+}
+
+test "a search that's asked of a link's pool outlasts changes to it, and makes it one's own" {
+  set_time_limit(120s)
+  tab = search_between([:open_link], [:glaze, :undo, :open_broken_link])
+  wait_for_search(tab)
+  expect not tab.is_visible(stopped)
+  expect remembered(tab) == Scene { ..Preset.hammam.scene(), depth: 115 }
+  tab.click("Undo")
+  expect remembered(tab) == Scene { ..Preset.hammam.scene(), glaze: :rose }
 }
