@@ -42,6 +42,8 @@ Looking at a link, leaving it and scrolling never replace it.
 - Undoing back to a link's unchanged pool puts back the remembered pool that your change replaced. If
   another tab has saved a pool since, that one stays, or comes back if you went on to replace it too.
   To tell, each save is signed by its tab, under a second key in the browser's storage.
+- A search changes only the pool that it was asked of. Opening or leaving a link stops it, even by Undo
+  or Redo, and so does undoing your own pool back to a link's.
 
 ## The pace
 

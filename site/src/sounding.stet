@@ -28,6 +28,7 @@ pub action search() {
 fn try_every_depth(scene: Scene) {
   @sounded = scene
   @found = []
+  (visit, linked) = (studio.visit, studio.linked)
   depths = focus.all_depths()
   for batch in depths.chunks(painter.lanes()) {
     tried = await all_of(batch, depth => await worker.run(() => engine.try_depth(scene, depth)))
@@ -35,7 +36,10 @@ fn try_every_depth(scene: Scene) {
     // A finger that has moved a slider may turn out to be scrolling.
     await until not studio.is_tentative
       or (focus.are_alike(scene, studio.scene) and studio.scene.depth == scene.depth)
-    if not focus.are_alike(scene, studio.scene) {
+
+    // Another pool may have the same water. Undoing a change can go back to a link's, too.
+    is_same_pool = studio.visit == visit and (studio.linked is none or studio.linked == linked)
+    if not is_same_pool or not focus.are_alike(scene, studio.scene) {
       return toasts.show("The pool changed, so the search stopped.")
     }
 

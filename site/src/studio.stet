@@ -20,6 +20,12 @@ pub live is_tentative = @scene != @intended
 // This goes up at the end of every gesture, so a drag can tell that something has interrupted it.
 pub var gesture = 0
 
+// This goes up whenever a link is opened or left, which Undo and Redo can do too.
+pub var visit = 0
+
+// The link's pool, for as long as it's unchanged.
+pub live linked: Scene? = if @committed.is_link { @committed.scene } else { none }
+
 // The scene without the gesture that's under way, which may yet come to nothing.
 pub live settled = @committed.scene
 
@@ -77,6 +83,7 @@ pub fn look_at(shared: Scene) {
   commit()
   step_to(Version { scene: shared })
   @committed.is_link = true
+  @visit += 1
 }
 
 // Abandons the gesture that's under way.
@@ -86,17 +93,20 @@ pub fn undo() {
   if @is_tentative { return revert() }
   commit()
   var earlier = copy @committed
-  if @history.undo(edit earlier) and @committed.is_change {
+  if not @history.undo(edit earlier) { return }
+  if @committed.is_change {
     if earlier.is_link { memory.put_back() } else { memory.keep(earlier.scene, false) }
   }
 
+  if @committed.is_link or not @committed.is_change { @visit += 1 }
   settle(earlier)
 }
 
 pub fn redo() {
   commit()
   var later = copy @committed
-  if @history.redo(edit later) and later.is_change { memory.keep(later.scene, @committed.is_link) }
+  if not @history.redo(edit later) { return }
+  if later.is_change { memory.keep(later.scene, @committed.is_link) } else { @visit += 1 }
   settle(later)
 }
 
