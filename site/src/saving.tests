@@ -116,3 +116,48 @@ test "a recording says how long is left once it has a pace of its own, and a sti
   for button in ["Save…", "Still", "HD"] { tab.click(button) }
   always(() => time_left(tab).is_empty(), () => _ = download(tab))
 }
+
+const waiting = "Waiting for the search to end…"
+
+// Starts a search of Lagoon at 40 cm, with a 4 s loop.
+fn start_search() -> BrowserTab {
+  tab = open_small()
+  tab.type("Depth", "40")
+  tab.click("Loop")
+  tab.type("Length", "4")
+  tab.click("Find the sharpest depth")
+  tab
+}
+
+fn ask_for_still(tab: BrowserTab) {
+  for button in ["Save…", "Still", "HD", "Download"] { tab.click(button) }
+}
+
+// Expects one still to arrive, and to be just like one that's saved afterward.
+fn expect_still_of_page(tab: BrowserTab) {
+  expect becomes_true(30s, () => tab.count(role(:dialog)) == 0)
+  expect tab.downloads().size == 1 and tab.is_visible("Find the sharpest depth")
+  for button in ["Save…", "Still", "HD"] { tab.click(button) }
+  expect download(tab) == tab.downloads()[0]
+}
+
+test "a still that's asked for during a search waits, and is of the depth that's found" {
+  set_time_limit(120s)
+  tab = start_search()
+  ask_for_still(tab)
+  expect tab.texts(css("dialog [role=status]")) == [waiting] and tab.value("Depth") == "40"
+  expect_still_of_page(tab)
+  expect tab.value("Depth") == "110"
+}
+
+test "Cancel while Download waits saves nothing, and lets the search go on" {
+  set_time_limit(120s)
+  tab = start_search()
+  ask_for_still(tab)
+  expect tab.is_visible(waiting)
+  tab.click("Cancel")
+  wait(30s)
+  expect tab.value("Depth") == "110" and tab.downloads().is_empty()
+  tab.click("Save…")
+  expect not tab.is_visible(waiting) and tab.is_enabled("Still")
+}
