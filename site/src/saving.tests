@@ -1,5 +1,7 @@
 import test_tabs { BrowserTab, TestFile, becomes_true, css, role, wait }
-import ./helpers { open_small }
+import ./helpers { link_to, open_small }
+import ./pool/presets { Preset }
+import ./pool/scene { Scene }
 import ./video/mp4_reader { contents, table_of, word }
 
 with test_tabs
@@ -160,4 +162,25 @@ test "Cancel while Download waits saves nothing, and lets the search go on" {
   expect tab.value("Depth") == "110" and tab.downloads().is_empty()
   tab.click("Save…")
   expect not tab.is_visible(waiting) and tab.is_enabled("Still")
+}
+
+type Upset = depth_chosen | water_changed | link_opened
+
+test "however a search ends without setting its answer, the still is of what the page then shows" {
+  set_time_limit(5m)
+  upset = Upset.all[each(0..Upset.all.size)]
+  tab = start_search()
+  tab.type("Frame", "100")
+  if upset == :depth_chosen { tab.type("Depth", "250") }
+  if upset == :water_changed { tab.type("Sun height", "45") }
+  ask_for_still(tab)
+  expect tab.is_visible(waiting)
+
+  // This loop is too short for the frame that was showing, and has another shape.
+  if upset == :link_opened {
+    tab.visit(link_to(Scene { ..Preset.night.scene(), seconds: 2, shape: :laptop }))
+  }
+
+  expect_still_of_page(tab)
+  expect tab.value("Depth") != "110"
 }
