@@ -44,6 +44,8 @@ Looking at a link, leaving it and scrolling never replace it.
   To tell, each save is signed by its tab, under a second key in the browser's storage.
 - A search changes only the pool that it was asked of. Opening or leaving a link stops it, even by Undo
   or Redo, and so does undoing your own pool back to a link's.
+- Download waits for a running search, and says so. It then saves the pool that's showing, whether or not
+  there was an answer. Cancel saves nothing, and the search goes on.
 
 ## The pace
 

@@ -3,8 +3,11 @@ import browser
 import tasks
 import widgets/toasts
 import ./painter { Shot }
+import ./player
 import ./pool/field { Zoom }
 import ./recorder
+import ./sounding
+import ./studio
 
 pub table Format | label: Str      | extension: Str {
   video          | "Looping video" | "mp4"
@@ -25,10 +28,11 @@ pub fn Format.resolutions(self) -> List<Resolution> {
   }
 }
 
-data Job { format: Format, shot: Shot }
+data Job { format: Format, zoom: Zoom }
 
 var job: Job? = none
 pub live is_busy = @job is not none
+pub live is_waiting = @is_busy and sounding.search.running
 pub var is_open = false
 pub var problem: Text? = none
 
@@ -42,16 +46,19 @@ pub fn close() {
   @is_open = false
 }
 
-pub fn save(format: Format, shot: Shot) {
+pub fn save(format: Format, zoom: Zoom) {
   @problem = none
-  if @job is none { @job = Job { format, shot } }
+  if @job is none { @job = Job { format, zoom } }
 }
 
 task work {
   run while @job is some(job)
 
+  await until not @is_waiting
+  shot = Shot { scene: studio.scene, frame: player.frame, zoom: job.zoom }
+
   // A browser that's short of memory or lacks a feature may throw, which is a panic here.
-  is_saved = await tasks.isolated(() => await try_to_save(job)) catch _ { false }
+  is_saved = await tasks.isolated(() => await try_to_save(job.format, shot)) catch _ { false }
   if not is_saved { @problem = explain_failure(job) }
   @job = none
 }
@@ -61,14 +68,14 @@ fn explain_failure(failed: Job) -> Text {
     return "This browser can't make videos here, but it can save a still."
   }
 
-  has_smaller = failed.format.resolutions().any(size => size.zoom < failed.shot.zoom)
+  has_smaller = failed.format.resolutions().any(size => size.zoom < failed.zoom)
   advice = if has_smaller { "Try a smaller size." } else { "Try reloading, or another browser." }
   "This browser couldn't make that {failed.format.name}. {advice}"
 }
 
-fn try_to_save(wanted: Job) -> Bool {
-  made = await make(wanted.format, wanted.shot) else return false
-  deliver(made, wanted.format, wanted.shot)
+fn try_to_save(format: Format, shot: Shot) -> Bool {
+  made = await make(format, shot) else return false
+  deliver(made, format, shot)
   true
 }
 

@@ -2,8 +2,8 @@
 import widgets/dialog
 import ./controls { Choice }
 import ../countdown
-import ../painter { Shot }
-import ../player
+import ../pool/field { Zoom }
+import ../pool/scene { Scene }
 import ../recorder
 import ../saving { Format }
 import ../studio
@@ -13,16 +13,11 @@ pub view SaveDialog() {
 
   // This is a position among the format's resolutions.
   var size = 1
-
-  live shot = Shot {
-    scene: studio.scene,
-    frame: player.frame,
-    zoom: @format.resolutions()[@size].zoom,
-  }
+  live zoom = @format.resolutions()[@size].zoom
 
   // A stray click outside shouldn't throw away minutes of work, so only Cancel stops that.
   <dialog.Dialog aria-label="Save your pool" on.close={if not saving.is_busy { saving.close() }}>
-    <form on.submit={saving.save(@format, @shot)}>
+    <form on.submit={saving.save(@format, @zoom)}>
       <h2>"Save your pool"</h2>
       <fieldset class="panel" disabled={saving.is_busy}>
         <Choice
@@ -38,8 +33,9 @@ pub view SaveDialog() {
           on.choose={@size = value}
         />
       </fieldset>
-      <p class="summary">{summary(@format, @shot)}</p>
+      <p class="summary">{summary(@format, studio.scene, @zoom)}</p>
       <p class="time-left" role="status">
+        if saving.is_waiting { "Waiting for the search to end…" }
         if recorder.time_left is some(left) { {countdown.in_words(left)} }
       </p>
       if saving.problem is some(problem) { <p class="alert danger" role="alert">{problem}</p> }
@@ -54,10 +50,10 @@ pub view SaveDialog() {
   </dialog.Dialog>
 }
 
-fn summary(format: Format, shot: Shot) -> Text {
-  size = "{shot.scene.shape.width * shot.zoom} × {shot.scene.shape.height * shot.zoom}"
+fn summary(format: Format, scene: Scene, zoom: Zoom) -> Text {
+  size = "{scene.shape.width * zoom} × {scene.shape.height * zoom}"
   match format {
-    :video => "A {size} MP4 of one {shot.scene.seconds}-second loop, to play on repeat. "
+    :video => "A {size} MP4 of one {scene.seconds}-second loop, to play on repeat. "
       + "It's drawn frame by frame, so a large or long one is slow to make."
     :still => "A {size} PNG picture of the moment that's showing."
   }
