@@ -68,6 +68,30 @@ test "undoing a change to a link's pool puts one's own back in the browser's mem
   expect_picture(open_small(), Preset.hammam.scene())
 }
 
+test "Back leaves a link's pool and Forward returns to it, unless it has been changed" {
+  tab = open_small()
+  tab.click("Hammam")
+  tab.visit(link_to(Preset.lagoon.scene()))
+  tab.back()
+  expect_picture(tab, Preset.hammam.scene())
+  tab.forward()
+  expect_picture(tab, Preset.lagoon.scene())
+  tab.back()
+  expect_picture(tab, Preset.hammam.scene())
+  tab.type("Depth", "100")
+  tab.press("enter")
+  tab.reload()
+  expect_picture(tab, Scene { ..Preset.hammam.scene(), depth: 100 })
+
+  tab.visit(link_to(Preset.lagoon.scene()))
+  tab.type("Depth", "200")
+  tab.press("enter")
+  tab.back()
+  expect tab.value("Depth") == "200"
+  tab.reload()
+  expect_picture(tab, Scene { ..Preset.lagoon.scene(), depth: 200 })
+}
+
 test "a link that's cut short or out of range is refused" {
   nine_ripples = `{"ripples":[` + List.filled(9, `{"x":1,"y":1}`).join(",") + "]}"
   code = each("eyJyaXBwbGVzIjpb", codec.base64(`{"depth":99999}`), codec.base64(nine_ripples))
