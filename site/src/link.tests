@@ -92,6 +92,19 @@ test "Back leaves a link's pool and Forward returns to it, unless it has been ch
   expect_picture(tab, Scene { ..Preset.lagoon.scene(), depth: 200 })
 }
 
+test "Back shows one's own pool after a reload of the link, or where it couldn't be saved" {
+  is_full = each(false, true)
+  tab = open_small()
+  tab.click("Lido")
+  tab.set_storage_full(is_full)
+  tab.click("Hammam")
+  tab.visit(link_to(Preset.night.scene()))
+  if not is_full { tab.reload() }
+  for button in ["Shallows", "Undo"] { tab.click(button) }
+  tab.back()
+  expect_picture(tab, Preset.hammam.scene())
+}
+
 test "a link that's cut short or out of range is refused" {
   nine_ripples = `{"ripples":[` + List.filled(9, `{"x":1,"y":1}`).join(",") + "]}"
   code = each("eyJyaXBwbGVzIjpb", codec.base64(`{"depth":99999}`), codec.base64(nine_ripples))

@@ -77,7 +77,15 @@ test "Undo leaves a pool that was remembered while the link's tab was asleep" {
 // A plain model of one tab. A link's pool has `writes_before`, which is how long the log was when
 // it was changed.
 data Step { preset: Preset, is_link: Bool = false, is_change: Bool = false, writes_before: Int = 0 }
-data ModelTab { name: Int, steps: List<Step>, at: Int = 0 }
+
+// `addresses` is the browser's history, where none is the plain address.
+data ModelTab {
+  name: Int,
+  steps: List<Step>,
+  at: Int = 0,
+  addresses: List<Preset?> = [none],
+  address: Int = 0,
+}
 
 // The remembered pool is the last in a log of these.
 data Write { author: Int, preset: Preset }
@@ -89,13 +97,30 @@ fn ModelTab.add(edit self, step: Step) {
   @steps.push(step)
 }
 
-fn ModelTab.look_at(edit self, preset: Preset) {
+fn ModelTab.look_at(edit self, preset: Preset, is_link: Bool) {
   if preset != @shown() {
     @add(Step { preset })
     @at += 1
   }
 
-  @steps[@at].is_link = true
+  @steps[@at].is_link = is_link
+}
+
+fn ModelTab.open_link(edit self, preset: Preset) {
+  @addresses.truncate(@address + 1)
+  @addresses.push(preset)
+  @address += 1
+  @look_at(preset, true)
+}
+
+// Goes back or forward.
+fn ModelTab.go(edit self, pages: Int, own: Preset) {
+  @address += pages
+  if @addresses[@address] is some(link) {
+    @look_at(link, true)
+  } else if @steps[@at].is_link {
+    @look_at(own, false)
+  }
 }
 
 fn ModelTab.choose(edit self, preset: Preset, edit log: List<Write>) {
@@ -121,11 +146,12 @@ fn ModelTab.undo(edit self, edit log: List<Write>) {
   while log.size > @steps[@at].writes_before and log.last()?.author == @name { _ = log.pop() }
 }
 
-type Deed = open_link | choose | undo | redo | reopen
+type Deed = open_link | choose | undo | redo | back | forward | reopen
 
 const deeds: List<Deed> = [
   :open_link, :open_link, :open_link, :choose, :choose, :choose, :choose,
-  :undo, :undo, :undo, :undo, :undo, :undo, :redo, :redo, :reopen,
+  :undo, :undo, :undo, :undo, :undo, :undo, :redo, :redo,
+  :back, :back, :back, :forward, :forward, :reopen,
 ]
 
 // With so few pools, a link or a change is often of one that's showing or remembered.
@@ -140,14 +166,15 @@ test "whatever two tabs do by turns, they show and remember what a plain model d
   var models = [0, 1].map(name => ModelTab { name, steps: [Step { preset: :lido }] })
   for tab in tabs { tab.reload() }
   var turn = 0
-  for number in 2..150 {
+  for number in 2..180 {
     if dice.below(3) == 0 { turn = 1 - turn }
     (tab, preset) = (tabs[turn], pools[dice.below(pools.size)])
+    own = log[log.size - 1].preset
     edit model = models[turn]
     match deeds[dice.below(deeds.size)] {
       :open_link => {
         tab.visit(link_to(preset.scene()))
-        model.look_at(preset)
+        model.open_link(preset)
       }
       :choose => {
         tab.click(preset.label)
@@ -161,13 +188,24 @@ test "whatever two tabs do by turns, they show and remember what a plain model d
         tab.press("ctrl+shift+z")
         model.redo(edit log)
       }
+      :back => if model.address > 0 {
+        tab.back()
+        model.go(-1, own)
+      }
+      :forward => if model.address + 1 < model.addresses.size {
+        tab.forward()
+        model.go(1, own)
+      }
       :reopen => {
         tab.visit("/?elsewhere")
         tab.visit("/")
-        model = ModelTab { name: number, steps: [Step { preset: log[log.size - 1].preset }] }
+        model = ModelTab { name: number, steps: [Step { preset: own }] }
       }
     }
 
+    // A link's address lasts only while its pool is showing.
+    if model.addresses[model.address] != model.shown() { model.addresses[model.address] = none }
+    expect tab.address() == (model.addresses[model.address].map(it => link_to(it.scene())) else "/")
     expect tab.texts(css(".gallery [aria-pressed=true]")) == [model.shown().label]
     expect remembered(tab) == log.last()?.preset.scene()
     expect tab.is_enabled("Undo") == (model.at > 0)

@@ -146,7 +146,7 @@ test "a search of one's own pool stops when a link with the same water is opened
 }
 
 // Every pool that these lead to has Hammam's water, so the water can't tell them apart.
-type Move = open_link | open_other_link | open_broken_link | glaze | undo | redo
+type Move = open_link | open_other_link | open_broken_link | glaze | undo | redo | back | forward
 
 fn make(tab: BrowserTab, move: Move) {
   match move {
@@ -156,6 +156,8 @@ fn make(tab: BrowserTab, move: Move) {
     :glaze => tab.click("Slate glaze")
     :undo => tab.click("Undo")
     :redo => tab.click("Redo")
+    :back => tab.back()
+    :forward => tab.forward()
   }
 }
 
@@ -181,6 +183,9 @@ const ways_to_another_pool: List<(List<Move>, List<Move>)> = [
   ([:open_link, :glaze], [:undo]),
   ([:open_link, :glaze], [:open_link]),
   ([:open_link, :open_other_link], [:undo]),
+  ([:open_link], [:back]),
+  ([:open_link, :back], [:forward]),
+  ([:open_link, :back], [:undo]),
 ]
 
 test "however a link is opened or left during a search, the search stops and changes nothing" {
