@@ -42,6 +42,9 @@ Looking at a link, leaving it and scrolling never replace it.
 - Undoing back to a link's unchanged pool puts back the remembered pool that your change replaced. If
   another tab has saved a pool since, that one stays, or comes back if you went on to replace it too.
   To tell, each save is signed by its tab, under a second key in the browser's storage.
+- Back from a link's unchanged pool shows your own, which is the remembered one, and Forward shows the
+  link's again. Each is one step of Undo, and neither changes what's remembered. A link's pool that you've
+  changed is your own, and Back leaves it showing, unless it goes to another link.
 - A search changes only the pool that it was asked of. Opening or leaving a link stops it, even by Undo
   or Redo, and so does undoing your own pool back to a link's.
 - Download waits for a running search, and says so. It then saves the pool that's showing, whether or not

@@ -64,6 +64,14 @@ task open_link {
   router.replace("#")
 }
 
+// Back and Forward can go between two plain addresses that are just alike, so this hears the move.
+task leave_link {
+  loop {
+    await Window.wait_for(["popstate"])
+    if not router.fragment().starts_with(prefix) { studio.leave_link() }
+  }
+}
+
 test "every pool comes back from its link" (scene: Scene) {
   expect read_scene(write_scene(scene)) == scene
 }

@@ -44,7 +44,7 @@ pub fn put_back() {
 }
 
 // A tab that was frozen may not have heard of another's save.
-fn catch_up() {
+pub fn catch_up() {
   @saved.read_again()
   @signed.read_again()
 }

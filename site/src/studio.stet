@@ -81,8 +81,19 @@ pub fn change_beneath(make_change: fn(edit Scene)) {
 // Shows someone else's pool, which isn't remembered unless it's changed.
 pub fn look_at(shared: Scene) {
   commit()
-  step_to(Version { scene: shared })
-  @committed.is_link = true
+  go_to(shared, is_link: true)
+}
+
+// Shows the remembered pool in place of a link's unchanged one.
+pub fn leave_link() {
+  commit()
+  memory.catch_up()
+  if @committed.is_link { go_to(memory.pool, is_link: false) }
+}
+
+fn go_to(next: Scene, is_link: Bool) {
+  step_to(Version { scene: next })
+  @committed.is_link = is_link
   @visit += 1
 }
 
