@@ -41,7 +41,8 @@ Looking at a link, leaving it and scrolling never replace it.
   back, and a search that it would stop waits to see how it ends.
 - Undoing back to a link's unchanged pool puts back the remembered pool that your change replaced. If
   another tab has saved a pool since, that one stays, or comes back if you went on to replace it too.
-  To tell, each save is signed by its tab, under a second key in the browser's storage.
+  To tell, each save is signed by its tab, under a second key in the browser's storage. A browser has no
+  lock on that, so of two tabs' saves within a few milliseconds, one can be lost.
 - Back from a link's unchanged pool shows your own, which is the remembered one, and Forward shows the
   link's again. Each is one step of Undo, and neither changes what's remembered. A link's pool that you've
   changed is your own, and Back leaves it showing, unless it goes to another link.
@@ -181,6 +182,9 @@ By `stet test`:
   100% against checksums from before there was a pace.
 - The controls, dragging, Undo, the search, links and storage, by page tests that read back the
   figures and the canvas.
+- What changes your pool. Every setting's slider is scrolled from and canceled, and two tabs take drawn
+  steps against a plain model of what's shown and remembered. Links are opened and left during a search,
+  and a still that waited for one is compared with the next, to the byte.
 - That each picture given to the encoder is the right frame (a `tested claim` in recorder.stet), a
   video's levels against BT.709, its header, and that the 4K videos which need VP9 get under way.
 
@@ -193,6 +197,7 @@ By the scripts in test/, on the built site with real workers:
 - A 5K still in each shape against the canvas, and an HD one to the last bit.
 - Patches in HD stills, the contrast in a 5K one, and that a patch holds still in a video of Lagoon.
 - A still, a video and the full screen at half the pace, against stills at 100%.
+- A video that's asked for during a search, against a still at the depth that's found.
 - The notices for a browser that can't draw, search or save, and a frame that's late or lost.
 - That the link is the same, and opens its pool, whether the clipboard works, refuses or is missing.
 - Filling the screen and leaving it faster than the browser can follow.
@@ -209,6 +214,7 @@ No test saves a video of over 20 seconds, or uses another player. Some players p
 In site/src, pool/ is the rules and the rendering, which runs as Wasm in workers. A frame goes through
 `rhythm`, `surface`, `refraction`, `caustics`, `stilling` and `picture`, in that order. video/ writes MP4
 files and judges their detail, views/ is the markup, and the files beside them hold the page's state.
+Of those, `studio` has the pool and its history, and only `memory` reads or saves the remembered one.
 While the loop plays, it's drawn as finely as the device can keep up with, and it sharpens when it's
 paused.
 
