@@ -68,6 +68,9 @@ task open_link {
 task leave_link {
   loop {
     await Window.wait_for(["popstate"])
+
+    // A broken link's address has been cleared by now, but that isn't a way of leaving.
+    if router.arrival == :replaced { continue }
     if not router.fragment().starts_with(prefix) { studio.leave_link() }
   }
 }

@@ -105,6 +105,13 @@ test "Back shows one's own pool after a reload of the link, or where it couldn't
   expect_picture(tab, Preset.hammam.scene())
 }
 
+test "a broken link leaves another link's pool showing" {
+  tab = open_small(address: link_to(Preset.night.scene()))
+  tab.visit("/#pool=eyJy")
+  expect tab.has_text(css(".toast"), "its pool couldn't be opened")
+  expect_picture(tab, Preset.night.scene())
+}
+
 test "a link that's cut short or out of range is refused" {
   nine_ripples = `{"ripples":[` + List.filled(9, `{"x":1,"y":1}`).join(",") + "]}"
   code = each("eyJyaXBwbGVzIjpb", codec.base64(`{"depth":99999}`), codec.base64(nine_ripples))
