@@ -1,7 +1,7 @@
 import json
 import random
 import test_tabs { BrowserTab, css }
-import ./helpers { expect_picture, link_to, open_small, remembered }
+import ./helpers { expect_picture, link_to, open_paused, open_small, remembered }
 import ./pool/presets { Preset }
 import ./pool/scene { Scene }
 
@@ -72,6 +72,29 @@ test "Undo leaves a pool that was remembered while the link's tab was asleep" {
   linked.show()
   linked.click("Undo")
   expect remembered(linked) == Preset.night.scene()
+}
+
+test "undoing through two changed links puts back what each replaced, even an unsigned pool" {
+  (hammam, lagoon, night) = (Preset.hammam.scene(), Preset.lagoon.scene(), Preset.night.scene())
+  tab = open_paused()
+  tab.store(:local, "scene", json.encode(hammam))
+  tab.reload()
+  for (link, depth) in [(lagoon, 200), (night, 65)] {
+    tab.visit(link_to(link))
+    set_depth(tab, depth)
+  }
+
+  deep_lagoon = Scene { ..lagoon, depth: 200 }
+  for (shown, kept) in [
+    (night, deep_lagoon),
+    (deep_lagoon, deep_lagoon),
+    (lagoon, hammam),
+    (hammam, hammam),
+  ] {
+    for button in ["Undo", "Copy a link"] { tab.click(button) }
+    expect (tab.copied() else "").ends_with(link_to(shown)) and remembered(tab) == kept
+    expect tab.value("Depth") == "{shown.depth}"
+  }
 }
 
 // A plain model of one tab. A link's pool has `writes_before`, which is how long the log was when

@@ -1,5 +1,5 @@
 import test_tabs { BrowserTab, becomes_true, css }
-import ./helpers { figures, glimpse, lagoon_with, open_patches, pool, remembered }
+import ./helpers { figures, glimpse, lagoon_with, open_patches, open_paused, pool, remembered }
 
 with test_tabs
 
@@ -136,6 +136,16 @@ test "the arrow keys move a patch, with Shift they resize it, and a held key is 
 
   tab.press("delete")
   expect remembered(tab) == lagoon_with([Spot.icons.patch])
+}
+
+test "a held Backspace removes just one patch" {
+  tab = open_paused()
+  for button in ["Patches", "Add Icons", "Add Clock", "Add Dock"] { tab.click(button) }
+  tab.focus("Move patch 1")
+  tab.key_down("backspace")
+  for _ in 0..3 { tab.key_repeat("backspace") }
+  tab.key_up("backspace")
+  expect remembered(tab) == lagoon_with([Spot.clock.patch, Spot.dock.patch])
 }
 
 test "outlines show only among the patches, where a press on the water adds no ripple" {

@@ -1,5 +1,5 @@
 import test_tabs { BrowserTab, TestFile, becomes_true, css, role, wait }
-import ./helpers { link_to, open_small }
+import ./helpers { link_to, open_paused, open_small }
 import ./pool/presets { Preset }
 import ./pool/scene { Scene }
 import ./video/mp4_reader { contents, table_of, word }
@@ -50,6 +50,32 @@ test "the loop waits while the dialog is open" {
   tab.click("Cancel")
   wait(1s)
   expect tab.texts(css(".clock")) != frame and tab.downloads().is_empty()
+}
+
+fn click_outside_dialog(tab: BrowserTab) {
+  tab.point_at(css("dialog"), -20.0, -20.0)
+  tab.pointer_down()
+  tab.pointer_up()
+}
+
+test "the dialog keeps a size's place between formats, and a click outside closes it unless it's busy" {
+  set_time_limit(120s)
+  tab = open_paused()
+  for (buttons, offer) in [
+    (["Save…"][..], "A 1920 × 1080 MP4"),
+    (["Still"], "A 3840 × 2160 PNG"),
+    (["5K", "Looping video"], "A 3840 × 2160 MP4"),
+  ] {
+    for button in buttons { tab.click(button) }
+    expect tab.has_text(css(".summary"), offer)
+  }
+
+  click_outside_dialog(tab)
+  expect tab.count(role(:dialog)) == 0
+  for button in ["Save…", "Download"] { tab.click(button) }
+  click_outside_dialog(tab)
+  expect tab.is_visible(role(:progressbar))
+  tab.click("Cancel")
 }
 
 fn open_short_video() -> BrowserTab {

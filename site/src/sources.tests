@@ -1,5 +1,6 @@
 import test_tabs { BrowserTab, becomes_true, css }
-import ./helpers { glimpse, open_paused, open_small, pool }
+import ./helpers { glimpse, open_paused, open_small, pool, remembered }
+import ./pool/presets { Preset }
 
 with test_tabs
 
@@ -67,6 +68,18 @@ test "a click on a marker chooses it and changes nothing" {
   expect tab.texts(css(".marker.chosen")) == ["3"] and tab.is_disabled("Undo")
 }
 
+test "a press on a marker that strays 3 pixels is a click, and one that strays 4 is a drag" {
+  (pixels, is_drag) = each((3.0, false), (4.0, true))
+  tab = open_paused()
+  before = tab.bounding_box("Move ripple 2")
+  tab.point_at("Move ripple 2", 15.0, 15.0)
+  tab.pointer_down()
+  tab.point_at("Move ripple 2", 15.0 + pixels, 15.0)
+  tab.pointer_up()
+  expect (tab.bounding_box("Move ripple 2") != before) == is_drag
+  expect tab.is_enabled("Undo") == is_drag
+}
+
 test "a drag that's interrupted puts the ripple back" {
   tab = open_paused()
   start_drag(tab, 1)
@@ -97,6 +110,32 @@ test "the arrow keys move the marker that has the focus" {
   tab.press("down")
   tab.press("down")
   expect spot(tab, 2) == (77, 24) and spot(tab, 1) == (19, 28)
+}
+
+test "each repeat of a held arrow is a step of its own on a marker, and Shift makes no difference" {
+  tab = open_paused()
+  tab.focus("Move ripple 2")
+  tab.key_down("left")
+  for _ in 0..2 { tab.key_repeat("left") }
+  tab.key_up("left")
+  expect spot(tab, 2) == (75, 22)
+  tab.press("ctrl+z")
+  expect spot(tab, 2) == (76, 22)
+  tab.press("shift+left")
+  var expected = Preset.lagoon.scene()
+  expected.ripples[1].x = 750
+  expect remembered(tab) == expected
+}
+
+test "a held Backspace removes just one ripple" {
+  tab = open_paused()
+  tab.focus("Move ripple 2")
+  tab.key_down("backspace")
+  for _ in 0..3 { tab.key_repeat("backspace") }
+  tab.key_up("backspace")
+  var expected = Preset.lagoon.scene()
+  _ = expected.ripples.remove(1)
+  expect remembered(tab) == expected
 }
 
 test "the keys move and remove the ripple that a click has just added" {

@@ -1,7 +1,8 @@
 import json
 import test_tabs { BrowserTab, css }
 import ./helpers {
-  expect_picture, lagoon_with, link_to, open_loop, open_small, remembered, test_pool,
+  along, expect_picture, lagoon_with, link_to, open_loop, open_paused, open_small, remembered,
+  test_pool,
 }
 import ./pool/patch { Patch }
 import ./pool/presets { Preset }
@@ -121,4 +122,33 @@ test "each thumbnail shows its own pool" {
   lagoon = tab.color_at(css(".gallery button:nth-child(1) canvas"), 9.0, 9.0)
   shallows = tab.color_at(css(".gallery button:nth-child(4) canvas"), 9.0, 9.0)
   expect lagoon.b > lagoon.r and shallows.r > shallows.b
+}
+
+test "the opening advice shows until something is done, and only a reload brings it back" {
+  advice = "Click the water to add a ripple, or drag a number to move one."
+  tab = open_paused()
+  expect tab.is_visible(advice)
+  tab.click("Patches")
+  expect not tab.is_visible(advice)
+  tab.click("Ripples")
+  expect tab.is_visible(advice)
+  tab.type("Depth", "100")
+  expect not tab.is_visible(advice)
+  tab.click("Undo")
+  expect tab.value("Depth") == "140" and not tab.is_visible(advice)
+  tab.reload()
+  expect tab.is_visible(advice)
+}
+
+test "Undo in the middle of a mouse's slide takes it back, and Redo brings it back" {
+  tab = open_paused()
+  tab.point_at("Depth", along(tab, "Depth", 140), 10.0)
+  tab.pointer_down()
+  tab.point_at("Depth", along(tab, "Depth", 200), 10.0)
+  expect tab.value("Depth") == "200" and remembered(tab) is none
+  tab.press("ctrl+z")
+  tab.pointer_up()
+  expect tab.value("Depth") == "140" and tab.texts(css(".shown"))[2] == "140 cm"
+  tab.click("Redo")
+  expect tab.value("Depth") == "200"
 }

@@ -128,3 +128,11 @@ test "each slider runs from one end of its setting's range to the other" {
     expect tab.value(slider) == "{most}"
   }
 }
+
+test "a click on a marker opens that ripple's settings from the Loop tab, and changes nothing" {
+  tab = open_paused()
+  for target in ["Loop", "Move ripple 3"] { tab.click(target) }
+  expect tab.texts(css("[role=tab][aria-selected=true]")) == ["Ripples"]
+  expect tab.texts(css(".pick[aria-pressed=true]")) == ["3"] and tab.value("Wavelength") == "24"
+  expect tab.is_disabled("Undo")
+}
