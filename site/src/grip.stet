@@ -1,6 +1,6 @@
 // A pointer's hold on something that it can drag, which lasts for one of the studio's gestures.
 import ./pool/vector { Vector }
-import ./studio
+import ./studio { Gesture }
 
 // A press that strays less than this many pixels is only a click.
 const drag_threshold = 4.0
@@ -9,7 +9,7 @@ const drag_threshold = 4.0
 pub type Grip<T> {
   pub readonly held: T,
   pointer: Int,
-  gesture: Int,
+  gesture: Gesture,
   pressed_at: Vector,
   has_moved: Bool = false,
 }
@@ -18,12 +18,11 @@ fn position(event: PointerEvent) -> Vector { Vector { x: event.client_x, y: even
 
 // Ends any gesture that's under way, and begins another.
 pub fn take_hold<T: Owned>(take held: T, event: PointerEvent) -> Grip<T> {
-  studio.commit()
-  Grip { held, pointer: event.id, gesture: studio.gesture, pressed_at: position(event) }
+  Grip { held, pointer: event.id, gesture: studio.begin_gesture(), pressed_at: position(event) }
 }
 
 fn Grip.follows(self, event: PointerEvent) -> Bool {
-  @pointer == event.id and @gesture == studio.gesture
+  @pointer == event.id and @gesture.is_under_way()
 }
 
 // How many pixels it has been dragged, or none if this event isn't a drag of it.

@@ -5,6 +5,7 @@ import json
 import router
 import tasks
 import widgets/toasts
+import ./history
 import ./pool/scene { Scene }
 import ./studio
 
@@ -52,10 +53,10 @@ task open_link {
   fragment = router.fragment()
   code = fragment.strip_prefix(prefix) else return
   if read_scene(code) is some(shared) {
-    studio.look_at(shared)
+    studio.open_link(shared)
 
     // While the pool is unchanged, only its address can bring it back after a reload.
-    await until studio.settled != shared
+    await until history.scene != shared
   } else {
     toasts.show("That link is incomplete, so its pool couldn't be opened.", kind: :error)
   }

@@ -24,16 +24,18 @@ fn sign(scene: Scene, tab: Str) -> Entry {
   Entry { scene, signature: "{tab} {json.encode(scene)}" }
 }
 
-// `is_from_link` says that this is the first change to a link's pool, which `put_back` undoes.
-pub fn keep(scene: Scene, is_from_link: Bool) {
+pub fn keep(scene: Scene) {
   catch_up()
-  if is_from_link {
-    @replaced.push(@entry)
-  } else if not @is_ours and not @replaced.is_empty() {
-    // Another tab's work is newer than what the first change replaced.
-    @replaced[@replaced.size - 1] = @entry
-  }
 
+  // Another tab's work is newer than what the first change to a link's pool replaced.
+  if not @is_ours and not @replaced.is_empty() { @replaced[@replaced.size - 1] = @entry }
+  save(sign(scene, @this_tab))
+}
+
+// This is for the first change to a link's pool, which `put_back` undoes.
+pub fn keep_until_put_back(scene: Scene) {
+  catch_up()
+  @replaced.push(@entry)
   save(sign(scene, @this_tab))
 }
 

@@ -1,6 +1,7 @@
 // The search for the sharpest depth.
 import worker
 import widgets/toasts
+import ./history
 import ./painter
 import ./pool/engine
 import ./pool/focus { Trial }
@@ -28,7 +29,7 @@ pub action search() {
 fn try_every_depth(scene: Scene) {
   @sounded = scene
   @found = []
-  (visit, linked) = (studio.visit, studio.linked)
+  pool = copy history.identity
   depths = focus.all_depths()
   for batch in depths.chunks(painter.lanes()) {
     tried = await all_of(batch, depth => await worker.run(() => engine.try_depth(scene, depth)))
@@ -37,9 +38,7 @@ fn try_every_depth(scene: Scene) {
     await until not studio.is_tentative
       or (focus.are_alike(scene, studio.scene) and studio.scene.depth == scene.depth)
 
-    // Another pool may have the same water. Undoing a change can go back to a link's, too.
-    is_same_pool = studio.visit == visit and (studio.linked is none or studio.linked == linked)
-    if not is_same_pool or not focus.are_alike(scene, studio.scene) {
+    if not pool.is_current() or not focus.are_alike(scene, studio.scene) {
       return toasts.show("The pool changed, so the search stopped.")
     }
 

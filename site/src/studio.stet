@@ -1,36 +1,32 @@
-// The scene that's being worked on, and its history. A gesture, such as a drag, is any number of
-// calls of `adjust` and then one of `commit`, and Undo takes it back as one step.
-import extra/undo { History }
-import ./memory
+// The scene that's being worked on. A gesture, such as a drag, is any number of calls of `adjust`
+// and then one of `commit`, which makes it one step of the history.
+import ./history
 import ./pool/scene { Scene }
 
-// A step of the history. `is_link` marks a link's unchanged pool. Only a step that `is_change`
-// touches the remembered pool, as it's taken, undone or redone.
-data Version { scene: Scene, is_link: Bool = false, is_change: Bool = false }
-
-pub var scene = memory.pool
-var committed = Version { scene: @scene }
-var history = History<Version>.new()
+pub var scene = history.scene
 
 // What `commit` would keep. It's the scene without the slides that fingers have yet to finish.
 var intended = @scene
 var fingers = 0
 pub live is_tentative = @scene != @intended
 
-// This goes up at the end of every gesture, so a drag can tell that something has interrupted it.
-pub var gesture = 0
+var gestures_ended = 0
 
-// This goes up whenever a link is opened or left, which Undo and Redo can do too.
-pub var visit = 0
+pub live can_undo = history.can_undo or @scene != history.scene
 
-// The link's pool, for as long as it's unchanged.
-pub live linked: Scene? = if @committed.is_link { @committed.scene } else { none }
+// Nothing has been done since the page was loaded, not even something that was then undone.
+pub live is_untouched = @gestures_ended == 0 and not @can_undo
 
-// The scene without the gesture that's under way, which may yet come to nothing.
-pub live settled = @committed.scene
+// Lets a drag tell that something has interrupted it.
+pub type Gesture { number: Int }
 
-pub live can_undo = @history.can_undo() or @scene != @committed.scene
-pub live can_redo = @history.can_redo()
+// Ends any gesture that's under way, and begins another.
+pub fn begin_gesture() -> Gesture {
+  commit()
+  Gesture { number: @gestures_ended }
+}
+
+pub fn Gesture.is_under_way(self) -> Bool { @number == studio.gestures_ended }
 
 pub fn adjust(make_change: fn(edit Scene)) {
   var shown = copy @scene, kept = copy @intended
@@ -55,10 +51,15 @@ pub fn remove_finger() {
 }
 
 pub fn commit() {
-  shown = copy @scene
-  if @intended != @committed.scene { memory.keep(@intended, @committed.is_link) }
-  step_to(Version { scene: @intended, is_change: true })
-  @scene = shown
+  history.change_to(@intended)
+  @gestures_ended += 1
+}
+
+// Abandons the gesture that's under way, and shows the history's current step.
+pub fn revert() {
+  @intended = history.scene
+  @scene = history.scene
+  @gestures_ended += 1
 }
 
 pub fn change(make_change: fn(edit Scene)) {
@@ -69,67 +70,33 @@ pub fn change(make_change: fn(edit Scene)) {
 
 // Makes a change as a step of its own, before the gesture that's under way, which then goes on.
 pub fn change_beneath(make_change: fn(edit Scene)) {
-  (shown, kept, number) = (copy @scene, copy @intended, @gesture)
-  revert()
-  change(make_change)
-  @scene = shown
-  @intended = kept
-  @gesture = number
+  var beneath = copy history.scene
+  make_change(edit beneath)
+  history.change_to(beneath)
   adjust(make_change)
 }
 
 // Shows someone else's pool, which isn't remembered unless it's changed.
-pub fn look_at(shared: Scene) {
+pub fn open_link(shared: Scene) {
   commit()
-  go_to(shared, is_link: true)
+  history.open_link(shared)
+  revert()
 }
 
-// Shows the remembered pool in place of a link's unchanged one.
 pub fn leave_link() {
   commit()
-  memory.catch_up()
-  if @committed.is_link { go_to(memory.pool, is_link: false) }
+  if history.leave_link() { revert() }
 }
-
-fn go_to(next: Scene, is_link: Bool) {
-  step_to(Version { scene: next })
-  @committed.is_link = is_link
-  @visit += 1
-}
-
-// Abandons the gesture that's under way.
-pub fn revert() { settle(copy @committed) }
 
 pub fn undo() {
+  // While a finger is trying out a slider, Undo takes back no step.
   if @is_tentative { return revert() }
   commit()
-  var earlier = copy @committed
-  if not @history.undo(edit earlier) { return }
-  if @committed.is_change {
-    if earlier.is_link { memory.put_back() } else { memory.keep(earlier.scene, false) }
-  }
-
-  if @committed.is_link or not @committed.is_change { @visit += 1 }
-  settle(earlier)
+  history.undo()
+  revert()
 }
 
 pub fn redo() {
   commit()
-  var later = copy @committed
-  if not @history.redo(edit later) { return }
-  if later.is_change { memory.keep(later.scene, @committed.is_link) } else { @visit += 1 }
-  settle(later)
-}
-
-fn step_to(next: Version) {
-  if next.scene == @committed.scene { return revert() }
-  @history.record(@committed)
-  settle(next)
-}
-
-fn settle(version: Version) {
-  @gesture += 1
-  @committed = version
-  @scene = version.scene
-  @intended = version.scene
+  if history.redo() { revert() }
 }

@@ -91,7 +91,7 @@ view Overlay() {
 view Advice() {
   if studio.scene.is_calm() {
     <p class="notice">"Calm water lights the floor evenly. Click it to start a ripple."</p>
-  } else if studio.gesture == 0 and not studio.can_undo {
+  } else if studio.is_untouched {
     <p class="notice wide-only">"Click the water to add a ripple, or drag a number to move one."</p>
   }
 }

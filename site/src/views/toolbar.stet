@@ -1,6 +1,7 @@
 // The buttons along the top.
 import icons { Icon }
 import ../full_screen
+import ../history
 import ../link
 import ../saving
 import ../studio
@@ -8,7 +9,12 @@ import ../studio
 pub view Toolbar() {
   <div class="row toolbar">
     <Tool label="Undo" icon={icons.undo_2} disabled={not studio.can_undo} on.click={studio.undo()}/>
-    <Tool label="Redo" icon={icons.redo_2} disabled={not studio.can_redo} on.click={studio.redo()}/>
+    <Tool
+      label="Redo"
+      icon={icons.redo_2}
+      disabled={not history.can_redo}
+      on.click={studio.redo()}
+    />
     <Tool label="Copy a link" icon={icons.link} on.click={link.copy_link()}/>
     <Tool
       label="Fill the screen"
