@@ -2,6 +2,7 @@
 import ./grip { Grip, take_hold }
 import ./pool/patch { Handle, Patch, Spot, most_patches }
 import ./pool/readability
+import ./pool/scene { Scene }
 import ./saving { Format }
 import ./studio
 
@@ -38,9 +39,12 @@ pub fn remove_chosen() {
   studio.change(scene => if index < scene.patches.size { _ = scene.patches.remove(index) })
 }
 
-pub fn adjust_chosen(make_change: fn(edit Patch)) {
-  index = @chosen
-  studio.adjust(scene => if index < scene.patches.size { make_change(edit scene.patches[index]) })
+pub fn edit_chosen(edit scene: Scene, make_change: fn(edit Patch)) {
+  if @chosen < scene.patches.size { make_change(edit scene.patches[@chosen]) }
+}
+
+fn adjust_chosen(make_change: fn(edit Patch)) {
+  studio.adjust(scene => edit_chosen(edit scene, make_change))
 }
 
 pub fn make_readable() {

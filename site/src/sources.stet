@@ -1,7 +1,7 @@
 // Adding, choosing, moving and removing the sources of ripples.
 import widgets/toasts
 import ./grip { Grip, take_hold }
-import ./pool/scene { Place, Ripple, most_ripples }
+import ./pool/scene { Place, Ripple, Scene, most_ripples }
 import ./studio
 
 var last_chosen = 0
@@ -41,9 +41,12 @@ pub fn remove_chosen() {
   studio.change(scene => if index < scene.ripples.size { _ = scene.ripples.remove(index) })
 }
 
-pub fn adjust_chosen(make_change: fn(edit Ripple)) {
-  index = @chosen
-  studio.adjust(scene => if index < scene.ripples.size { make_change(edit scene.ripples[index]) })
+pub fn edit_chosen(edit scene: Scene, make_change: fn(edit Ripple)) {
+  if @chosen < scene.ripples.size { make_change(edit scene.ripples[@chosen]) }
+}
+
+fn adjust_chosen(make_change: fn(edit Ripple)) {
+  studio.adjust(scene => edit_chosen(edit scene, make_change))
 }
 
 pub fn change_chosen(make_change: fn(edit Ripple)) {

@@ -2,12 +2,13 @@
 // and then one of `commit`, which makes it one step of the history.
 import ./history
 import ./pool/scene { Scene }
+import ./preview
 
-pub var scene = history.scene
+// The history's current step, with the gesture that's under way. This is what `commit` would keep.
+var intended = history.scene
 
-// What `commit` would keep. It's the scene without the slides that fingers have yet to finish.
-var intended = @scene
-var fingers = 0
+// What the page shows. It's tentative while a finger is trying out some other scene.
+pub live scene = preview.scene else @intended
 pub live is_tentative = @scene != @intended
 
 var gestures_ended = 0
@@ -29,25 +30,10 @@ pub fn begin_gesture() -> Gesture {
 pub fn Gesture.is_under_way(self) -> Bool { @number == studio.gestures_ended }
 
 pub fn adjust(make_change: fn(edit Scene)) {
-  var shown = copy @scene, kept = copy @intended
-  make_change(edit shown)
-  make_change(edit kept)
-  @scene = shown
-  @intended = kept
-}
-
-// Shows what `slide` adjusts while a finger is on a slider, and keeps none of it.
-pub fn preview(slide: fn()) {
-  kept = copy @intended
-  slide()
-  @intended = kept
-}
-
-pub fn add_finger() { @fingers += 1 }
-
-pub fn remove_finger() {
-  @fingers -= 1
-  if @fingers == 0 { @scene = @intended }
+  var adjusted = copy @intended
+  make_change(edit adjusted)
+  preview.follow(make_change)
+  @intended = adjusted
 }
 
 pub fn commit() {
@@ -55,10 +41,10 @@ pub fn commit() {
   @gestures_ended += 1
 }
 
-// Abandons the gesture that's under way, and shows the history's current step.
+// Abandons the gesture that's under way and any preview, to show the history's current step.
 pub fn revert() {
   @intended = history.scene
-  @scene = history.scene
+  preview.discard()
   @gestures_ended += 1
 }
 

@@ -1,12 +1,14 @@
 // The controls that the panels are made of.
 import browser
+import ../pool/scene { Scene }
+import ../preview
 import ../studio
 
 // A finger moves a slider as soon as it lands, but the browser may yet take the touch over, as it
 // does to scroll. The slider can go on following the finger even then.
 type Touch = off | sliding | taken_over
 
-// One slide is one gesture, so `on.slide` should call `studio.adjust`.
+// `set` puts an amount in a scene. One slide is one gesture.
 pub view Slider(
   label: Str,
   shown: Str,
@@ -14,15 +16,15 @@ pub view Slider(
   least: Int,
   most: Int,
   step: Int = 1,
-  on.slide: Int,
+  set: fn(edit Scene, Int),
 ) {
   var touch = Touch.off
 
   task hold_preview {
     run while @touch == :sliding
 
-    studio.add_finger()
-    on_exit(() => studio.remove_finger())
+    preview.add_finger()
+    on_exit(() => preview.remove_finger())
     await until false
   }
 
@@ -34,16 +36,18 @@ pub view Slider(
 
   fn follow(to: Int) {
     match @touch {
-      :off => on.slide(to)
-      :sliding => studio.preview(() => on.slide(to))
+      :off => studio.adjust(scene => set(edit scene, to))
+      :sliding => preview.try_out(scene => set(edit scene, to))
       :taken_over => {}
     }
   }
 
+  // So far the finger has only changed the preview, so this sets the amount that's showing for
+  // real.
   fn finish_touch() {
     if @touch != :sliding { return }
     @touch = :off
-    on.slide(amount)
+    studio.adjust(scene => set(edit scene, amount))
     studio.commit()
   }
 

@@ -15,7 +15,7 @@ pub view LoopPanel() {
     amount={seconds}
     least={2}
     most={30}
-    on.slide={studio.adjust(it => it.seconds = value)}
+    set={(it, to) => it.seconds = to}
   />
   <Slider
     label="Pace"
@@ -24,7 +24,7 @@ pub view LoopPanel() {
     least={25}
     most={200}
     step={5}
-    on.slide={studio.adjust(it => it.pace = value)}
+    set={(it, to) => it.pace = to}
   />
   <p class="hint">
     "So that they all repeat together, each wave gets the nearest whole number of cycles from 1 to "

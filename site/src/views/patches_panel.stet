@@ -1,7 +1,7 @@
 // The list of quiet patches, and the settings of the one that's chosen.
 import icons { Icon }
 import ./controls { Slider }
-import ../placing { adjust_chosen }
+import ../placing
 import ../pool/patch { Patch, Spot, most_patches, shortest_side }
 import ../pool/readability { readable }
 import ../studio
@@ -51,45 +51,41 @@ pub view PatchesPanel() {
 }
 
 view Settings(patch: Patch) {
-  <Percent
+  <PatchSlider
     label="Left"
     amount={patch.left}
     most={100 - patch.width}
-    on.slide={adjust_chosen(it => it = it.pulled(:body, value - it.left, 0))}
+    set={(it, to) => it = it.pulled(:body, to - it.left, 0)}
   />
-  <Percent
+  <PatchSlider
     label="Top"
     amount={patch.top}
     most={100 - patch.height}
-    on.slide={adjust_chosen(it => it = it.pulled(:body, 0, value - it.top))}
+    set={(it, to) => it = it.pulled(:body, 0, to - it.top)}
   />
-  <Percent
+  <PatchSlider
     label="Width"
     amount={patch.width}
     least={shortest_side}
     most={100 - patch.left}
-    on.slide={adjust_chosen(it => it = it.pulled(:east, value - it.width, 0))}
+    set={(it, to) => it = it.pulled(:east, to - it.width, 0)}
   />
-  <Percent
+  <PatchSlider
     label="Height"
     amount={patch.height}
     least={shortest_side}
     most={100 - patch.top}
-    on.slide={adjust_chosen(it => it = it.pulled(:south, 0, value - it.height))}
+    set={(it, to) => it = it.pulled(:south, 0, to - it.height)}
   />
-  <Slider
+  <PatchSlider
     label="Soft edge"
-    shown="{patch.edge} cm"
+    unit=" cm"
     amount={patch.edge}
     least={5}
     most={40}
-    on.slide={adjust_chosen(it => it.edge = value)}
+    set={(it, to) => it.edge = to}
   />
-  <Percent
-    label="Darkening"
-    amount={patch.darkening}
-    on.slide={adjust_chosen(it => it.darkening = value)}
-  />
+  <PatchSlider label="Darkening" amount={patch.darkening} set={(it, to) => it.darkening = to}/>
 }
 
 view Readability(tenths: Int) {
@@ -100,13 +96,20 @@ view Readability(tenths: Int) {
   <button on.click={placing.make_readable()}>"Make white text readable"</button>
 }
 
-view Percent(label: Str, amount: Int, least: Int = 0, most: Int = 100, on.slide: Int) {
+view PatchSlider(
+  label: Str,
+  unit: Str = "%",
+  amount: Int,
+  least: Int = 0,
+  most: Int = 100,
+  set: fn(edit Patch, Int),
+) {
   <Slider
     label={label}
-    shown="{amount}%"
+    shown="{amount}{unit}"
     amount={amount}
     least={least}
     most={most}
-    on.slide={on.slide(value)}
+    set={(scene, to) => placing.edit_chosen(edit scene, patch => set(edit patch, to))}
   />
 }

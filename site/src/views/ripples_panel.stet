@@ -4,7 +4,7 @@ import ./controls { Choice, Slider }
 import ./loop_panel { asked_cycles }
 import ../pool/rhythm
 import ../pool/scene { Kind, Ripple }
-import ../sources { adjust_chosen, change_chosen }
+import ../sources { change_chosen }
 import ../studio
 
 pub view RipplesPanel() {
@@ -46,47 +46,47 @@ view Settings(ripple: Ripple) {
     chosen={Int(ripple.kind)}
     on.choose={change_chosen(it => it.kind = Kind.all[value])}
   />
-  <Slider
+  <RippleSlider
     label="Strength"
-    shown="{ripple.strength}%"
+    unit="%"
     amount={ripple.strength}
     least={1}
     most={100}
-    on.slide={adjust_chosen(it => it.strength = value)}
+    set={(it, to) => it.strength = to}
   />
-  <Slider
+  <RippleSlider
     label="Wavelength"
-    shown="{ripple.wavelength} cm"
+    unit=" cm"
     amount={ripple.wavelength}
     least={8}
     most={60}
-    on.slide={adjust_chosen(it => it.wavelength = value)}
+    set={(it, to) => it.wavelength = to}
   />
-  <Slider
+  <RippleSlider
     label="Reach"
-    shown="{ripple.reach} cm"
+    unit=" cm"
     amount={ripple.reach}
     least={20}
     most={160}
-    on.slide={adjust_chosen(it => it.reach = value)}
+    set={(it, to) => it.reach = to}
   />
   if ripple.kind == :swell {
-    <Slider
+    <RippleSlider
       label="Heading"
-      shown="{ripple.heading}°"
+      unit="°"
       amount={ripple.heading}
       least={0}
       most={359}
-      on.slide={adjust_chosen(it => it.heading = value)}
+      set={(it, to) => it.heading = to}
     />
   }
-  <Slider
+  <RippleSlider
     label="Rhythm"
-    shown="{ripple.tempo}/min"
+    unit="/min"
     amount={ripple.tempo}
     least={1}
     most={90}
-    on.slide={adjust_chosen(it => it.tempo = value)}
+    set={(it, to) => it.tempo = to}
   />
   if pace != 100 {
     <p class="hint paced">
@@ -114,4 +114,22 @@ view Settings(ripple: Ripple) {
       <Icon name={icons.trash_2}/>"Remove"
     </button>
   </div>
+}
+
+view RippleSlider(
+  label: Str,
+  unit: Str,
+  amount: Int,
+  least: Int,
+  most: Int,
+  set: fn(edit Ripple, Int),
+) {
+  <Slider
+    label={label}
+    shown="{amount}{unit}"
+    amount={amount}
+    least={least}
+    most={most}
+    set={(scene, to) => sources.edit_chosen(edit scene, ripple => set(edit ripple, to))}
+  />
 }

@@ -16,7 +16,7 @@ pub view WaterPanel() {
       amount={scene.sun_height}
       least={30}
       most={90}
-      on.slide={studio.adjust(it => it.sun_height = value)}
+      set={(it, to) => it.sun_height = to}
     />
     <Slider
       label="Sun bearing"
@@ -24,7 +24,7 @@ pub view WaterPanel() {
       amount={scene.sun_direction}
       least={0}
       most={359}
-      on.slide={studio.adjust(it => it.sun_direction = value)}
+      set={(it, to) => it.sun_direction = to}
     />
     <Slider
       label="Depth"
@@ -33,7 +33,7 @@ pub view WaterPanel() {
       least={20}
       most={300}
       step={5}
-      on.slide={studio.adjust(it => it.depth = value)}
+      set={(it, to) => it.depth = to}
     />
     <SharpnessChart/>
     <button
