@@ -1,20 +1,11 @@
-// Adding, choosing, moving and removing the sources of ripples.
+// Adding and moving the sources of ripples.
 import widgets/toasts
-import ./grip { Grip, take_hold }
-import ./pool/scene { Place, Ripple, Scene, most_ripples }
+import ./pool/scene { Place, Ripple, most_ripples }
+import ./pool/vector { Vector }
+import ./selection { edit_ripple }
 import ./studio
 
-var last_chosen = 0
-var hold: Grip<Ripple>? = none
-
-// The chosen ripple's position in the scene. It's 0 if there are none.
-pub live chosen = max(0, min(@last_chosen, studio.scene.ripples.size - 1))
 pub live is_full = studio.scene.ripples.size == most_ripples
-
-pub fn choose(index: Int) {
-  if index != @chosen { studio.commit() }
-  @last_chosen = index
-}
 
 fn place(thousandths: F64) -> Place { thousandths.round().to_int_clamped(0, 1000) }
 
@@ -33,58 +24,27 @@ fn add(x: Place, y: Place) {
   wavelength = 12 + Random.below(18)
   ripple = Ripple { x, y, wavelength, tempo: 32 - wavelength * 2 / 3, strength: 60 }
   studio.change(scene => scene.ripples.push(ripple))
-  @last_chosen = studio.scene.ripples.size - 1
-}
-
-pub fn remove_chosen() {
-  index = @chosen
-  studio.change(scene => if index < scene.ripples.size { _ = scene.ripples.remove(index) })
-}
-
-pub fn edit_chosen(edit scene: Scene, make_change: fn(edit Ripple)) {
-  if @chosen < scene.ripples.size { make_change(edit scene.ripples[@chosen]) }
-}
-
-fn adjust_chosen(make_change: fn(edit Ripple)) {
-  studio.adjust(scene => edit_chosen(edit scene, make_change))
+  selection.choose_newest(:ripples)
 }
 
 pub fn change_chosen(make_change: fn(edit Ripple)) {
-  studio.commit()
-  adjust_chosen(make_change)
-  studio.commit()
+  studio.change(scene => edit_ripple(edit scene, make_change))
 }
 
-// Moves the chosen ripple by thousandths of the picture.
+// Moves the chosen ripple by percent of the picture. Each repeat of a held key is a step of its
+// own.
 pub fn nudge(right: Int, down: Int) {
   change_chosen(ripple => {
-    ripple.x = (ripple.x + right).clamp(0, 1000)
-    ripple.y = (ripple.y + down).clamp(0, 1000)
+    ripple.x = (ripple.x + 10 * right).clamp(0, 1000)
+    ripple.y = (ripple.y + 10 * down).clamp(0, 1000)
   })
 }
 
-pub fn grab(index: Int, event: PointerEvent) {
-  if event.button != 0 { return }
-  @hold = take_hold(studio.scene.ripples.get(index) else return, event)
-  @last_chosen = index
-}
-
-// The event's size has to be the picture's.
-pub fn drag(event: PointerEvent) {
-  var current = @hold else return
-  moved = current.pull(event) else return
-  held = current.held
-  @hold = current
-  adjust_chosen(ripple => {
-    ripple.x = place(F64(held.x) + 1000.0 * moved.x / event.width)
-    ripple.y = place(F64(held.y) + 1000.0 * moved.y / event.height)
-  })
-}
-
-pub fn release(event: PointerEvent) {
-  if @hold is some(hold) { hold.release(event) }
-}
-
-pub fn cancel_drag(event: PointerEvent) {
-  if @hold is some(hold) { hold.cancel(event) }
+// Puts the chosen ripple this far from where it was held, to the nearest thousandth of the picture.
+// Both vectors are in pixels.
+pub fn follow_pointer(held: Ripple, moved: Vector, picture: Vector) {
+  studio.adjust(scene => edit_ripple(edit scene, ripple => {
+    ripple.x = place(F64(held.x) + 1000.0 * moved.x / picture.x)
+    ripple.y = place(F64(held.y) + 1000.0 * moved.y / picture.y)
+  }))
 }

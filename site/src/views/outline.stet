@@ -1,12 +1,13 @@
 // A patch's outline on the pool, by which it's chosen, moved and resized.
+import ../handling
 import ../placing
 import ../pool/patch { Handle, Patch }
-import ../studio
+import ../selection
 
 pub view Outline(index: Int, patch: Patch) {
   <div
     class="outline"
-    class.chosen={index == placing.chosen}
+    class.chosen={index == selection.patch}
     style.left="{patch.left}%"
     style.top="{patch.top}%"
     style.width="{patch.width}%"
@@ -17,15 +18,15 @@ pub view Outline(index: Int, patch: Patch) {
       class="plain"
       aria-label="Move patch {index + 1}"
       aria-describedby="patch-keys"
-      on.focus={placing.choose(index)}
+      on.focus={selection.choose(:patches, index)}
       on.blur={placing.end_nudge()}
-      on.pointerdown={placing.grab(index, :body, event)}
+      on.pointerdown={handling.grab(:patches, index, event)}
       on.pointermove={}
-      on.keydown={press(index, event)}
+      on.keydown={handling.press(:patches, index, event)}
       on.keyup={placing.end_nudge()}
     >
       <span class="tag">"{index + 1}"</span>
-      if index == placing.chosen {
+      if index == selection.patch {
         for handle in Handle.all {
           if handle == :body { continue }
           <span
@@ -33,7 +34,7 @@ pub view Outline(index: Int, patch: Patch) {
             role="presentation"
             on.pointerdown={
               event.stop_propagation()
-              placing.grab(index, handle, event)
+              handling.grab(:patches, index, event, handle: handle)
             }
             on.pointermove={}
           ></span>
@@ -41,20 +42,4 @@ pub view Outline(index: Int, patch: Patch) {
       }
     </button>
   </div>
-}
-
-fn press(index: Int, event: KeyEvent) {
-  placing.choose(index)
-  handle: Handle = if event.shift { :southeast } else { :body }
-  match event.key {
-    "ArrowLeft" => placing.nudge(handle, -1, 0)
-    "ArrowRight" => placing.nudge(handle, 1, 0)
-    "ArrowUp" => placing.nudge(handle, 0, -1)
-    "ArrowDown" => placing.nudge(handle, 0, 1)
-    "Delete" | "Backspace" if not event.repeat => placing.remove_chosen()
-    "Escape" => return studio.revert()
-    else => return
-  }
-
-  event.prevent_default()
 }

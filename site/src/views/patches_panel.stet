@@ -4,6 +4,7 @@ import ./controls { Slider }
 import ../placing
 import ../pool/patch { Patch, Spot, most_patches, shortest_side }
 import ../pool/readability { readable }
+import ../selection
 import ../studio
 
 pub view PatchesPanel() {
@@ -24,19 +25,19 @@ pub view PatchesPanel() {
       "A picture holds {most_patches} patches. Remove one to add another."
     </p>
   }
-  if studio.scene.patches.get(placing.chosen) is some(patch) {
+  if studio.scene.patches.get(selection.patch) is some(patch) {
     <div class="numbers">
       for index in 0..studio.scene.patches.size {
         <button
           class="pick"
           aria-label="Patch {index + 1}"
-          aria-pressed={index == placing.chosen}
-          on.click={placing.choose(index)}
+          aria-pressed={index == selection.patch}
+          on.click={selection.choose(:patches, index)}
         >
           "{index + 1}"
         </button>
       }
-      <button class="ghost small end" on.click={placing.remove_chosen()}>
+      <button class="ghost small end" on.click={selection.remove(:patches)}>
         <Icon name={icons.trash_2}/>"Remove"
       </button>
     </div>
@@ -110,6 +111,6 @@ view PatchSlider(
     amount={amount}
     least={least}
     most={most}
-    set={(scene, to) => placing.edit_chosen(edit scene, patch => set(edit patch, to))}
+    set={(scene, to) => selection.edit_patch(edit scene, patch => set(edit patch, to))}
   />
 }

@@ -4,6 +4,7 @@ import ./controls { Choice, Slider }
 import ./loop_panel { asked_cycles }
 import ../pool/rhythm
 import ../pool/scene { Kind, Ripple }
+import ../selection
 import ../sources { change_chosen }
 import ../studio
 
@@ -14,8 +15,8 @@ pub view RipplesPanel() {
         class="pick"
         class.off={not ripple.is_on}
         aria-label="Ripple {index + 1}"
-        aria-pressed={index == sources.chosen}
-        on.click={sources.choose(index)}
+        aria-pressed={index == selection.ripple}
+        on.click={selection.choose(:ripples, index)}
       >
         "{index + 1}"
       </button>
@@ -30,7 +31,7 @@ pub view RipplesPanel() {
       <Icon name={icons.plus}/>
     </button>
   </div>
-  if studio.scene.ripples.get(sources.chosen) is some(ripple) {
+  if studio.scene.ripples.get(selection.ripple) is some(ripple) {
     <Settings ripple={ripple}/>
   } else {
     <p class="hint">"There are no ripples. Add one, or click the water."</p>
@@ -110,7 +111,7 @@ view Settings(ripple: Ripple) {
       />
       "Rippling"
     </label>
-    <button class="ghost small end" on.click={sources.remove_chosen()}>
+    <button class="ghost small end" on.click={selection.remove(:ripples)}>
       <Icon name={icons.trash_2}/>"Remove"
     </button>
   </div>
@@ -130,6 +131,6 @@ view RippleSlider(
     amount={amount}
     least={least}
     most={most}
-    set={(scene, to) => sources.edit_chosen(edit scene, ripple => set(edit ripple, to))}
+    set={(scene, to) => selection.edit_ripple(edit scene, ripple => set(edit ripple, to))}
   />
 }

@@ -5,7 +5,7 @@ import ./loop_panel { LoopPanel }
 import ./patches_panel { PatchesPanel }
 import ./ripples_panel { RipplesPanel }
 import ./water_panel { WaterPanel }
-import ../sources
+import ../selection
 
 table Topic | label: Str {
   ripples   | "Ripples"
@@ -19,7 +19,7 @@ pub live is_on_patches = @topic == :patches
 
 pub view Sidebar() {
   task show_chosen_ripple {
-    restart on sources.chosen
+    restart on selection.ripple
 
     // Among the patches nobody can choose a ripple, though a preset or Undo may change which it is.
     if not @is_on_patches { @topic = :ripples }

@@ -2,10 +2,11 @@
 import browser
 import ./outline { Outline }
 import ./sidebar
-import ../placing
-import ../player
 import ../full_screen
+import ../handling
+import ../player
 import ../pool/scene { Ripple }
+import ../selection
 import ../sources
 import ../studio
 
@@ -17,18 +18,9 @@ pub view Stage() {
       class="pool"
       class.filling={full_screen.is_on}
       class.on-patches={sidebar.is_on_patches}
-      on.pointermove={
-        sources.drag(event)
-        placing.drag(event)
-      }
-      on.pointerup={
-        sources.release(event)
-        placing.release(event)
-      }
-      on.pointercancel={
-        sources.cancel_drag(event)
-        placing.cancel_drag(event)
-      }
+      on.pointermove={handling.drag(event)}
+      on.pointerup={handling.release(event)}
+      on.pointercancel={handling.cancel_drag(event)}
     >
       // From the keyboard, the sidebar's button adds a ripple.
       <div class="water" role="presentation" on.click={add_at(event)}>
@@ -100,34 +92,19 @@ view Marker(index: Int, ripple: Ripple) {
   // With its own `on.pointermove`, the marker follows a pointer that has left the picture.
   <button
     class="marker plain"
-    class.chosen={index == sources.chosen}
+    class.chosen={index == selection.ripple}
     class.off={not ripple.is_on}
     style.left="{F64(ripple.x) / 10.0}%"
     style.top="{F64(ripple.y) / 10.0}%"
     aria-label="Move ripple {index + 1}"
-    on.focus={sources.choose(index)}
-    on.pointerdown={sources.grab(index, event)}
+    on.focus={selection.choose(:ripples, index)}
+    on.pointerdown={handling.grab(:ripples, index, event)}
     on.pointermove={}
-    on.keydown={press(index, event)}
+    on.keydown={handling.press(:ripples, index, event)}
   >
     "{index + 1}"
     if ripple.kind == :swell {
       <span class="heading" style.rotate="{ripple.heading}deg"></span>
     }
   </button>
-}
-
-fn press(index: Int, event: KeyEvent) {
-  sources.choose(index)
-  match event.key {
-    "ArrowLeft" => sources.nudge(-10, 0)
-    "ArrowRight" => sources.nudge(10, 0)
-    "ArrowUp" => sources.nudge(0, -10)
-    "ArrowDown" => sources.nudge(0, 10)
-    "Delete" | "Backspace" if not event.repeat => sources.remove_chosen()
-    "Escape" => return studio.revert()
-    else => return
-  }
-
-  event.prevent_default()
 }
