@@ -1,32 +1,15 @@
 // Records one loop as an MP4 file. It goes frame by frame, so a slow device makes the same loop.
 import browser
 import worker
-import ./countdown { Countdown }
+import ./encoding { Codec, Encoder, Method, microseconds }
 import ./painter
-import ./playback { Playback, Uneven }
+import ./playback { Uneven }
 import ./pool/engine
 import ./pool/field { Zoom }
 import ./pool/rhythm { frames_per_second }
 import ./pool/scene { Scene }
+import ./progress { Tally }
 import ./reel { Reel }
-
-// H.264 plays nearly everywhere, and its baseline profile keeps the frames in order. VP9 is for a
-// browser or a size that can't have it.
-//
-// Chromium's own encoders give a key frame a few times the bits that they're asked for, which is
-// four times for H.264 and six for VP9. `key_bits` allows for that, so that a file of key frames is
-// at most four times the size of a compact one. It's in bits for a hundred pixels.
-table Codec | id: Str         | key_bits: Int {
-  h264      | "avc1.42e033"   | 24
-  vp9       | "vp09.00.60.08" | 12
-}
-
-// A compact video stores how each frame differs from the one before. Busy water differs too much,
-// so its tiles smear and then snap back at the seam. Key frames each stand alone, and can't drift.
-type Method = compact | key_frames
-
-const compact_bits = 25
-const longest_queue = 4
 
 // An encoder takes a while to settle on a quality, which would add to its noise at the seam. So
 // it's first given the end of the loop, and those frames are thrown away.
@@ -34,101 +17,58 @@ const run_up = frames_per_second
 
 pub data RecordingFailed {}
 
-// This goes from 0 to 1.
-pub var progress = 0.0
+data Job { scene: Scene, zoom: Zoom, codec: Codec }
 
-// This is none until the recording that's under way has a pace to go by.
-pub var time_left: Duration? = none
-
-// What the encoder has given back since it was last collected.
-var chunks = List<EncodedVideoChunk>()
-
-// A browser only has WebCodecs on https or localhost, if at all.
-pub fn is_available() -> Bool { window.supports("VideoEncoder") }
+fn Job.width(self) -> Size { @scene.shape.width * @zoom }
+fn Job.height(self) -> Size { @scene.shape.height * @zoom }
 
 pub fn record(scene: Scene, zoom: Zoom) -> Blob {
-  on_exit(() => @chunks = [])
-  if not is_available() { fail RecordingFailed {} }
+  if not encoding.is_available() { fail RecordingFailed {} }
   for codec in Codec.all {
-    return await record_evenly(codec, scene, zoom) catch _ { continue }
+    return await record_evenly(Job { scene, zoom, codec }) catch _ { continue }
   }
 
   fail RecordingFailed {}
 }
 
-fn record_evenly(codec: Codec, scene: Scene, zoom: Zoom) -> Blob {
-  await record_with(codec, :compact, scene, zoom) catch Uneven(_) {
-    await record_with(codec, :key_frames, scene, zoom)
-  }
+fn record_evenly(job: Job) -> Blob {
+  await record_compact(job) catch Uneven(_) { await record_key_frames(job) }
 }
 
-fn record_with(codec: Codec, method: Method, scene: Scene, zoom: Zoom) -> Blob {
-  (width, height) = (scene.shape.width * zoom, scene.shape.height * zoom)
-  check: Playback? = if method == :compact { playback.open(codec.id, width, height) } else { none }
-  on_exit(() => if check is some(open) { open.close() })
-  @chunks = []
-  on_exit(() => {
-    @progress = 0.0
-    @time_left = none
-  })
-
-  listeners = VideoEncoderInit()
-  listeners.on_output(chunk => if chunk.timestamp >= F64(microseconds(run_up)) {
-    @chunks.push(chunk)
-  })
-
-  // An error closes the encoder, so the next call on it fails.
-  listeners.on_error(_ => {})
-  encoder = VideoEncoder(listeners)
-  on_exit(() => if encoder.state != :closed { encoder.close() })
-  encoder.configure(settings(codec, method, width, height)) catch _ { fail RecordingFailed {} }
-  var video = Reel(codec == :h264)
-  await encode_loop(encoder, method, check, edit video, scene, zoom)
-  await encoder.flush()
-  collect(check, edit video)
-
-  // A dropped frame would be a jump in the loop.
-  if video.samples.size != rhythm.frame_count(scene.seconds) { fail RecordingFailed {} }
-  if check is some(open) { await open.finish() }
-  video.file(width, height) else fail RecordingFailed {}
-}
-
-fn collect(check: Playback?, edit video: Reel) {
-  for chunk in @chunks { video.add(chunk) }
-  if check is some(open) { open.play(@chunks) }
-  @chunks = []
-}
-
-fn settings(codec: Codec, method: Method, width: Int, height: Int) -> VideoEncoderConfig {
-  (bits, hardware): (Int, HardwareAcceleration) = match method {
-    :compact => (compact_bits, :no_preference)
-    :key_frames => (codec.key_bits, :prefer_software)
-  }
-
-  VideoEncoderConfig(
-    codec: codec.id,
-    width: width,
-    height: height,
-    framerate: frames_per_second,
-    bitrate: width * height * frames_per_second * bits / 100,
-    hardware_acceleration: hardware,
-    avc: AvcEncoderConfig(format: :annexb),
+// Plays the video back as it's made, and fails as soon as it's found to be uneven.
+fn record_compact(job: Job) -> Blob {
+  on_exit(() => progress.clear())
+  check = playback.open(job.codec.id, job.width(), job.height())
+  on_exit(() => check.close())
+  video = await encode_loop(
+    job,
+    :compact,
+    frame => check.expect_frame(frame),
+    chunks => check.play(chunks),
   )
+  await check.finish()
+  video.file() else fail RecordingFailed {}
 }
 
-fn microseconds(frames: Int) -> Int { frames * 1_000_000 / frames_per_second }
+fn record_key_frames(job: Job) -> Blob {
+  on_exit(() => progress.clear())
+  video = await encode_loop(job, :key_frames, _ => {}, _ => {})
+  video.file() else fail RecordingFailed {}
+}
 
-fn encode_loop(
-  encoder: VideoEncoder,
+// `see_frame` is shown each of the loop's frames on its way in, and `see_chunks` what comes out.
+fn encode_loop<E>(
+  job: Job,
   method: Method,
-  check: Playback?,
-  edit video: Reel,
-  scene: Scene,
-  zoom: Zoom,
-) {
+  see_frame: fn(VideoFrame),
+  see_chunks: fn([EncodedVideoChunk]) fails E,
+) -> Reel {
+  encoder = encoding.open(method, run_up)
+  on_exit(() => encoder.close())
+  encoder.configure(job.codec, job.width(), job.height())
+  (scene, zoom) = (job.scene, job.zoom)
   frames = rhythm.frames_to_record(scene.seconds, run_up)
-  var sent = 0, pace = Countdown(frames.size)
-  start = Clock.monotonic()
+  var video = Reel(job.codec, job.width(), job.height()), tally = Tally(frames.size), sent = 0
   for batch in frames.chunks(painter.lanes()) {
     pictures = await all_of(
       batch,
@@ -137,17 +77,29 @@ fn encode_loop(
     for planes in pictures {
       frame = video_frame(planes else fail RecordingFailed {}, scene, zoom, sent)
       on_exit(() => frame.close())
-      if sent >= run_up and check is some(open) { open.expect_frame(frame) }
-      is_key = method == :key_frames or sent == run_up
-      encoder.encode(frame, key_frame: is_key) catch _ { fail RecordingFailed {} }
+      if sent >= run_up { see_frame(frame) }
+      encoder.encode(frame, sent)
       sent += 1
     }
 
-    collect(check, edit video)
-    @progress = F64(sent) / F64(frames.size)
-    @time_left = pace.left_at(Clock.monotonic() - start, sent)
-    while encoder.encode_queue_size > longest_queue { _ = await encoder.next_dequeue() }
+    see_chunks(collect(encoder, edit video))
+    tally.show(sent)
+    await encoder.wait_for_room()
   }
+
+  await encoder.flush()
+  see_chunks(collect(encoder, edit video))
+
+  // A dropped frame would be a jump in the loop.
+  if video.samples.size != rhythm.frame_count(scene.seconds) { fail RecordingFailed {} }
+  video
+}
+
+// Adds the chunks that have come out to the video, and gives them.
+fn collect(encoder: Encoder, edit video: Reel) -> List<EncodedVideoChunk> {
+  chunks = encoder.collect()
+  for chunk in chunks { video.add(chunk) }
+  chunks
 }
 
 fn video_frame(planes: [u8], scene: Scene, zoom: Zoom, number: Int) -> VideoFrame {

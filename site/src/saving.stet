@@ -2,6 +2,7 @@
 import browser
 import tasks
 import widgets/toasts
+import ./encoding
 import ./painter { Shot }
 import ./player
 import ./pool/field { Zoom }
@@ -64,7 +65,7 @@ task work {
 }
 
 fn explain_failure(failed: Job) -> Text {
-  if failed.format == :video and not recorder.is_available() {
+  if failed.format == :video and not encoding.is_available() {
     return "This browser can't make videos here, but it can save a still."
   }
 

@@ -4,7 +4,7 @@ import ./controls { Choice }
 import ../countdown
 import ../pool/field { Zoom }
 import ../pool/scene { Scene }
-import ../recorder
+import ../progress
 import ../saving { Format }
 import ../studio
 
@@ -36,12 +36,12 @@ pub view SaveDialog() {
       <p class="summary">{summary(@format, studio.scene, @zoom)}</p>
       <p class="time-left" role="status">
         if saving.is_waiting { "Waiting for the search to end…" }
-        if recorder.time_left is some(left) { {countdown.in_words(left)} }
+        if progress.time_left is some(left) { {countdown.in_words(left)} }
       </p>
       if saving.problem is some(problem) { <p class="alert danger" role="alert">{problem}</p> }
       <footer>
         if saving.is_busy and @format == :video {
-          <progress aria-label="Recording" value={recorder.progress}></progress>
+          <progress aria-label="Recording" value={progress.share}></progress>
         }
         <button type="button" on.click={saving.close()}>"Cancel"</button>
         <button class="primary" aria-busy={saving.is_busy} autofocus>"Download"</button>
