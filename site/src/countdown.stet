@@ -1,6 +1,6 @@
-// Works out roughly how long a recording has left, from its pace so far.
+// Works out roughly how long a recording has left, from its speed so far.
 
-// The first frames have to wait for the workers to start, so the pace is taken from when they're
+// The first frames have to wait for the workers to start, so the speed is taken from when they're
 // done.
 data Mark { time: Duration, done: Int }
 
@@ -8,7 +8,7 @@ pub type Countdown { total: Int, first: Mark? = none }
 
 pub fn Countdown.new(total: Int) -> Countdown { Countdown { total } }
 
-// Notes that `done` frames were finished by `time`. Gives none until there's a pace to go by.
+// Notes that `done` frames were finished by `time`. Gives none until there's a speed to go by.
 pub fn Countdown.left_at(edit self, time: Duration, done: Int) -> Duration? {
   if @first is some(first) {
     return (time - first.time) * (@total - done) / (done - first.done)
@@ -24,7 +24,7 @@ pub fn in_words(left: Duration) -> Text {
   "About {((left + 30s) / 1m).with_noun("minute", "minutes")} left."
 }
 
-test "the time left goes by the pace since the first frames" {
+test "the time left goes by the speed since the first frames" {
   var countdown = Countdown(90)
   expect countdown.left_at(50s, 3) is none
   expect countdown.left_at(56s, 6) == 168s

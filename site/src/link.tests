@@ -120,7 +120,7 @@ test "a link that's cut short or out of range is refused" {
   expect_picture(tab, Preset.lagoon.scene())
 }
 
-test "a link from before there were patches opens with none, even over a pool that has some" {
+test "a link that says nothing of patches opens with none, even over a pool that has some" {
   tab = open_small(address: link_to(Scene { patches: [Spot.clock.patch] }))
   tab.visit("/#pool={codec.base64(`{"ripples":[{"x":300,"y":400}],"depth":45}`)}")
   expect_picture(tab, Scene { ripples: [Ripple { x: 300, y: 400 }], depth: 45 })
@@ -158,7 +158,7 @@ test "patches that are just within the limits are let in" {
   expect scene?.patches.size == 4
 }
 
-test "a link or a remembered pool from before there was a pace opens at 100%" {
+test "a link or a remembered pool that says nothing of the pace opens at 100%" {
   older = `{"ripples":[{"x":300,"y":400,"tempo":15}],"depth":45,"seconds":10,"patches":[]}`
   tab = open_loop(test_pool())
   tab.type("Pace", "50")

@@ -1,7 +1,7 @@
 // Plays the loop, and keeps the canvas up to date with the scene.
 import browser
 import tasks
-import ./pace { Pace }
+import ./fineness { Fineness }
 import ./painter { Shot }
 import ./pool/field { Zoom }
 import ./pool/picture { Meter }
@@ -25,14 +25,14 @@ pub var has_failed = false
 
 // A picture that's changing is drawn as finely as there's time for, and then in full once it rests.
 var is_resting = false
-var pace = Pace(F64(painter.lanes()) * frame_milliseconds * 0.9)
+var fineness = Fineness(F64(painter.lanes()) * frame_milliseconds * 0.9)
 var screen_pixels = Vector {}
 live full_zoom = zoom_to_cover(@screen_pixels, studio.scene.shape)
 
 live wanted = Shot {
   scene: studio.scene,
   frame: @frame,
-  zoom: if @is_resting { @full_zoom } else { min(@full_zoom, @pace.zoom) },
+  zoom: if @is_resting { @full_zoom } else { min(@full_zoom, @fineness.zoom) },
 }
 
 // Frames are numbered as they're begun, since a later one may be finished first.
@@ -106,7 +106,7 @@ fn try_to_draw(canvas: HTMLCanvasElement, shot: Shot, number: Int) {
   painted = await painter.paint(shot)
   if painted is none { @has_failed = true }
   painting = painted else return
-  @pace.record(shot.zoom, F64((Clock.monotonic() - start).ms()))
+  @fineness.record(shot.zoom, F64((Clock.monotonic() - start).ms()))
   if number < @showing { return }
   @showing = number
   @meter = painting.meter

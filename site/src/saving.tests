@@ -128,7 +128,7 @@ fn time_left(tab: BrowserTab) -> List<Text> {
   tab.texts(css("dialog [role=status]")).filter(words => not words.is_empty())
 }
 
-test "a recording says how long is left once it has a pace of its own, and a still doesn't" {
+test "a recording says how long is left once it has a speed of its own, and a still doesn't" {
   set_time_limit(10m)
   tab = open_small()
   for size in ["4K", "Small"] {

@@ -30,7 +30,7 @@ test "a patch outlasts a preset, a change of shape, a reload and a link" {
   expect remembered(tab) == expected and (tab.copied() else "").ends_with(link_to(expected))
 }
 
-test "a pool that was remembered before there were patches opens with none" {
+test "a remembered pool that says nothing of patches opens with none" {
   tab = open_small()
   tab.store(:local, "scene", `{"ripples":[{"x":300,"y":400}],"depth":45,"glaze":"rose"}`)
   tab.reload()

@@ -65,12 +65,12 @@ pub inline fn Floor.add(edit self, x: Int, y: Int, light: Int) {
   @rows[y][x] += light
 }
 
-// Spreads one pixel's sunlight evenly over a patch of the floor.
+// Spreads one pixel's sunlight evenly over the rectangle where its beam lands.
 pub inline fn Floor.shine(edit self, across: Span, down: Span) {
   claim @width == old @width and @rows.size == old @rows.size
   claim @total() == old @total() + sunlight
 
-  // A patch that's exactly the next dark pixel lights that one alone.
+  // A beam that lands exactly on the next dark pixel lights that one alone.
   spec column = pixel_of(across.start)
   spec row = pixel_of(down.start)
   spec is_next = across.is_pixel(column)

@@ -223,17 +223,25 @@ test "darkening leaves the light alone, and at its fullest leaves only the glaze
   for channel in 0..3 { expect distance(bright, dark, channel, 78, 320) == 0.0 }
 }
 
+// A link or a remembered pool has to go on giving the same picture, which these checksums guard.
 fn checksum(scene: Scene) -> Int {
   var sum = 0
   for byte in render(scene, 77, 3).pixels { sum = (sum * 31 + byte) % 1_000_000_007 }
   sum
 }
 
-test "a pool without patches has the picture that it had before there were any" {
+test "every preset, and a deep pool on a phone, keeps its exact picture" {
   expect Preset.all.map(preset => checksum(preset.scene()))
     == [145277291, 63377455, 77600757, 316890039, 567710442, 49028199]
   expect checksum(Scene { ..Preset.lagoon.scene(), depth: 300, sun_height: 30, shape: :phone })
     == 197402722
+}
+
+test "a pool with a darkened patch and a tied rhythm keeps its exact picture" {
+  patch = Patch { ..Spot.icons.patch, darkening: 40 }
+
+  // In 10 seconds its first ripple asks for 2.5 cycles, which is a tie.
+  expect checksum(Scene { ..Preset.lido.scene(), seconds: 10, patches: [patch] }) == 542295769
 }
 
 test "with all ripples off, patches leave the meter at 1" {
@@ -253,11 +261,4 @@ test "at another pace, every frame is that of a pool whose rhythms were multipli
   for frame in 0..360 {
     expect render(paced, u16(frame), 1) == render(by_hand, u16(frame), 1)
   }
-}
-
-test "a pool from before there was a pace has the picture that it had" {
-  patch = Patch { ..Spot.icons.patch, darkening: 40 }
-
-  // In 10 seconds its first ripple asks for 2.5 cycles, which is a tie.
-  expect checksum(Scene { ..Preset.lido.scene(), seconds: 10, patches: [patch] }) == 542295769
 }

@@ -17,6 +17,11 @@ pub type PacePercent = Int where 25 <= it <= 200 and it % 5 == 0
 pub fn frame_count(seconds: LoopSeconds) -> Int { seconds * frames_per_second }
 pub fn most_cycles(seconds: LoopSeconds) -> Int { most_cycles_per_minute * seconds / 60 }
 
+// The count of cycles that a wave asks for before it's nudged, to two places as the page shows it.
+pub fn asked_cycles(tempo: Tempo, pace: PacePercent, seconds: LoopSeconds) -> F64 {
+  (F64(tempo * pace * seconds) / 6000.0).round_to(2)
+}
+
 // A wave has to move, and mustn't flicker.
 spec fn is_allowed(cycles: Int, seconds: Int) -> Bool {
   cycles >= 1 and cycles * 60 <= 90 * seconds
@@ -45,7 +50,7 @@ pub fn cycles_per_loop(tempo: Tempo, pace: PacePercent, seconds: LoopSeconds) ->
   nearest.clamp(1, most_cycles(seconds))
 }
 
-// At 100%, a wave gets the count that it got before there was a pace.
+// At 100%, a wave gets the count that its rhythm alone asks for.
 pub proof fn full_pace_changes_nothing(tempo: Tempo, seconds: LoopSeconds) {
   claim cycles_per_loop(tempo, 100, seconds)
     == max(1, min((tempo * seconds + 29) / 60, 90 * seconds / 60))

@@ -1,7 +1,7 @@
 // The loop's length, the water's pace, and how each wave's rhythm is nudged to fit it.
 import math { tau }
 import ./controls { Slider }
-import ../pool/rhythm { LoopSeconds, PacePercent, Tempo }
+import ../pool/rhythm
 import ../studio
 
 const trace_width = 360
@@ -34,7 +34,7 @@ pub view LoopPanel() {
     for index, ripple in studio.scene.ripples key index {
       if not ripple.is_on { continue }
       cycles = rhythm.cycles_per_loop(ripple.tempo, pace, seconds)
-      asked = asked_cycles(ripple.tempo, pace, seconds)
+      asked = rhythm.asked_cycles(ripple.tempo, pace, seconds)
 
       <li class="trace">
         <div>"Ripple {index + 1}"</div>
@@ -46,10 +46,6 @@ pub view LoopPanel() {
       </li>
     }
   </ul>
-}
-
-pub fn asked_cycles(tempo: Tempo, pace: PacePercent, seconds: LoopSeconds) -> F64 {
-  (F64(tempo * pace * seconds) / 6000.0).round_to(2)
 }
 
 // The points of a wave that makes this many cycles across the drawing.

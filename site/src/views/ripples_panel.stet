@@ -1,7 +1,6 @@
 // The list of ripples, and the settings of the one that's chosen.
 import icons { Icon }
 import ./controls { Choice, Slider }
-import ./loop_panel { asked_cycles }
 import ../pool/rhythm
 import ../pool/scene { Kind, Ripple }
 import ../selection
@@ -97,7 +96,7 @@ view Settings(ripple: Ripple) {
     </p>
   }
   <p class="hint nudge">
-    "Cycles in the {seconds} s loop: {asked_cycles(ripple.tempo, pace, seconds)} asked for, "
+    "Cycles in the {seconds} s loop: {rhythm.asked_cycles(ripple.tempo, pace, seconds)} asked for, "
     <strong>"{rhythm.cycles_per_loop(ripple.tempo, pace, seconds)}"</strong>
     " used."
   </p>

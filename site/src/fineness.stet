@@ -5,12 +5,12 @@ const coarsest = 3
 const finest = 12
 
 // `cost` is a running average of what a frame would take at a zoom of 1, in milliseconds.
-pub type Pace { pub readonly zoom: Zoom, cost: F64, budget: F64 }
+pub type Fineness { pub readonly zoom: Zoom, cost: F64, budget: F64 }
 
 // `budget` is how many milliseconds a frame may take.
-pub fn Pace.new(budget: F64) -> Pace { Pace { zoom: 5, cost: budget / 30.0, budget } }
+pub fn Fineness.new(budget: F64) -> Fineness { Fineness { zoom: 5, cost: budget / 30.0, budget } }
 
-pub fn Pace.record(edit self, zoom: Zoom, milliseconds: F64) {
+pub fn Fineness.record(edit self, zoom: Zoom, milliseconds: F64) {
   // One slow frame, as when a worker has to start, says little about the next.
   cost = min(milliseconds / F64(zoom * zoom), 2.0 * @cost + 0.1)
   @cost += (cost - @cost) / 20.0
@@ -23,13 +23,16 @@ pub fn Pace.record(edit self, zoom: Zoom, milliseconds: F64) {
   }
 }
 
-fn Pace.estimate(self, zoom: Int) -> F64 { @cost * F64(zoom * zoom) }
+fn Fineness.estimate(self, zoom: Int) -> F64 { @cost * F64(zoom * zoom) }
 
 test "the zoom settles at what the device can afford" {
   (cost, expected) = each((0.1, 12), (1.1, 8), (5.0, 4), (50.0, 3))
-  var pace = Pace(100.0)
-  for _ in 0..200 { pace.record(pace.zoom, cost * F64(pace.zoom * pace.zoom)) }
-  expect pace.zoom == expected
-  pace.record(pace.zoom, 5000.0)
-  expect pace.zoom == expected
+  var fineness = Fineness(100.0)
+  for _ in 0..200 {
+    fineness.record(fineness.zoom, cost * F64(fineness.zoom * fineness.zoom))
+  }
+
+  expect fineness.zoom == expected
+  fineness.record(fineness.zoom, 5000.0)
+  expect fineness.zoom == expected
 }
