@@ -1,6 +1,7 @@
+// What the page tests share: opening the page, and reading back what it shows.
 import codec
 import json
-import test_tabs { BrowserTab, TestColor, css, open_blank_tab, wait }
+import test_tabs { BrowserTab, TestColor, becomes_true, css, open_blank_tab, wait }
 import ./pool/patch { Patches }
 import ./pool/picture
 import ./pool/presets { Preset }
@@ -61,28 +62,6 @@ pub fn open_loop(scene: Scene) -> BrowserTab {
   tab
 }
 
-fn limit(tab: BrowserTab, slider: Str, end: Str) -> F64 {
-  (tab.attribute(slider, end) else "").to_float() else panic("a slider has two ends")
-}
-
-// An amount's distance from its slider's left. The thumb's middle stops 8 pixels short of each end.
-pub fn along(tab: BrowserTab, slider: Str, amount: Int) -> F64 {
-  (least, most) = (limit(tab, slider, "min"), limit(tab, slider, "max"))
-  8.0 + (tab.bounding_box(slider).width - 16.0) * (F64(amount) - least) / (most - least)
-}
-
-// Drags the pace's thumb from 100% through each of these paces, and lets go.
-pub fn drag_pace(tab: BrowserTab, paces: [PacePercent]) {
-  tab.point_at("Pace", along(tab, "Pace", 100), 10.0)
-  tab.pointer_down()
-  for pace in paces {
-    tab.point_at("Pace", along(tab, "Pace", pace), 10.0)
-    expect tab.value("Pace") == "{pace}"
-  }
-
-  tab.pointer_up()
-}
-
 // The chosen patch's left, top, width, height, soft edge and darkening.
 pub fn figures(tab: BrowserTab) -> Text { tab.texts(css("[role=tabpanel] .shown")).join(" ") }
 
@@ -110,4 +89,12 @@ pub fn glimpse(tab: BrowserTab) -> List<TestColor> {
 pub fn meter(tab: BrowserTab) -> List<Text> {
   settle()
   tab.texts(css(".meter dd"))
+}
+
+pub const search_button = "Find the sharpest depth"
+pub const search_stopped = "The pool changed, so the search stopped."
+
+// Waits for a search to end, with an answer or without.
+pub fn wait_for_search(tab: BrowserTab) {
+  expect becomes_true(5s, () => tab.is_visible(search_button))
 }

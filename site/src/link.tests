@@ -1,7 +1,6 @@
 import test_tabs { css }
-import ./helpers {
-  drag_pace, expect_picture, link_to, open_loop, open_small, remembered, test_pool,
-}
+import ./hands { drag_pace }
+import ./helpers { expect_picture, link_to, open_loop, open_small, remembered, test_pool }
 import ./pool/patch { Spot }
 import ./pool/presets { Preset }
 import ./pool/scene { Ripple }

@@ -1,9 +1,11 @@
-import test_tabs { BrowserTab, becomes_true, css }
-import ./helpers { figures, glimpse, lagoon_with, open_patches, open_paused, pool, remembered }
+import test_tabs { BrowserTab, css }
+import ./hands { Hand }
+import ./helpers {
+  figures, glimpse, lagoon_with, open_patches, open_paused, pool, remembered, search_button,
+  wait_for_search,
+}
 
 with test_tabs
-
-type Hand = mouse | finger
 
 // The picture, with whatever lies on it.
 fn stage() -> Text { css(".pool") }
@@ -17,24 +19,14 @@ fn pull(tab: BrowserTab, hand: Hand, target: Str, right: Int, down: Int) {
   (water, box) = (tab.bounding_box(pool()), tab.bounding_box(target))
   (x, y) = (box.x + box.width / 2.0 - water.x, box.y + box.height / 2.0 - water.y)
   (to_x, to_y) = (x + F64(right) * water.width / 100.0, y + F64(down) * water.height / 100.0)
-  match hand {
-    :mouse => {
-      tab.point_at(stage(), x, y)
-      tab.pointer_down()
-      tab.point_at(stage(), (x + to_x) / 2.0, (y + to_y) / 2.0)
-      tab.point_at(stage(), to_x, to_y)
-    }
-    :finger => {
-      tab.finger_down(stage(), x, y)
-      tab.finger_move(stage(), (x + to_x) / 2.0, (y + to_y) / 2.0)
-      tab.finger_move(stage(), to_x, to_y)
-    }
-  }
+  hand.press(tab, stage(), x, y)
+  hand.move_to(tab, stage(), (x + to_x) / 2.0, (y + to_y) / 2.0)
+  hand.move_to(tab, stage(), to_x, to_y)
 }
 
 fn drag_by(tab: BrowserTab, hand: Hand, target: Str, right: Int, down: Int) {
   pull(tab, hand, target, right, down)
-  if hand == :mouse { tab.pointer_up() } else { tab.finger_up() }
+  hand.let_go(tab)
 }
 
 // The chosen patch's figures, as its outline is drawn. They have to be those in the panel too.
@@ -108,10 +100,11 @@ test "a drag that's interrupted puts the patch back, and one that removes it mov
 test "a patch that's held while a search ends can still be dragged" {
   set_time_limit(120s)
   tab = open_patches([Spot.clock.patch], width: 1280)
-  tab.click("Find the sharpest depth")
+  tab.click(search_button)
   pull(tab, :mouse, part(:body), 0, 0)
   expect tab.value("Depth") == "140"
-  expect becomes_true(5s, () => tab.value("Depth") != "140")
+  wait_for_search(tab)
+  expect tab.value("Depth") != "140"
   water = tab.bounding_box(pool())
   tab.point_at(stage(), water.width * 0.6, water.height * 0.2)
   tab.pointer_up()

@@ -1,5 +1,5 @@
 import test_tabs { BrowserTab, TestFile, becomes_true, css, role, wait }
-import ./helpers { link_to, open_paused, open_small }
+import ./helpers { link_to, open_paused, open_small, search_button, wait_for_search }
 import ./pool/presets { Preset }
 import ./pool/scene { Scene }
 import ./video/mp4_reader { contents, table_of, word }
@@ -153,7 +153,7 @@ fn start_search() -> BrowserTab {
   tab.type("Depth", "40")
   tab.click("Loop")
   tab.type("Length", "4")
-  tab.click("Find the sharpest depth")
+  tab.click(search_button)
   tab
 }
 
@@ -164,7 +164,7 @@ fn ask_for_still(tab: BrowserTab) {
 // Expects one still to arrive, and to be just like one that's saved afterward.
 fn expect_still_of_page(tab: BrowserTab) {
   expect becomes_true(30s, () => tab.count(role(:dialog)) == 0)
-  expect tab.downloads().size == 1 and tab.is_visible("Find the sharpest depth")
+  expect tab.downloads().size == 1 and tab.is_visible(search_button)
   for button in ["Save…", "Still", "HD"] { tab.click(button) }
   expect download(tab) == tab.downloads()[0]
 }
@@ -184,6 +184,9 @@ test "Cancel while Download waits saves nothing, and lets the search go on" {
   ask_for_still(tab)
   expect tab.is_visible(waiting)
   tab.click("Cancel")
+  wait_for_search(tab)
+
+  // This is as long as a download may take.
   wait(30s)
   expect tab.value("Depth") == "110" and tab.downloads().is_empty()
   tab.click("Save…")

@@ -1,6 +1,8 @@
 import test_tabs { BrowserTab, becomes_true, css, wait }
+import ./hands { drag_pace }
 import ./helpers {
-  drag_pace, expect_picture, lagoon_with, link_to, open_loop, open_small, remembered, test_pool,
+  expect_picture, lagoon_with, link_to, open_loop, open_small, remembered, search_button,
+  search_stopped, test_pool, wait_for_search,
 }
 import ./pool/focus
 import ./pool/patch { Patch }
@@ -8,15 +10,11 @@ import ./pool/presets { Preset }
 
 with test_tabs
 
-const button = "Find the sharpest depth"
-
-fn wait_for_search(tab: BrowserTab) { expect becomes_true(5s, () => tab.is_visible(button)) }
-
 test "the search sets the sharpest depth, and its chart lasts while it's true" {
   set_time_limit(120s)
   tab = open_small()
   tab.type("Depth", "30")
-  tab.click(button)
+  tab.click(search_button)
   wait_for_search(tab)
   expect tab.value("Depth") == "115" and tab.texts(css(".peak")) == ["115 cm"]
   expect tab.count(css(".sharpness rect")) == 57
@@ -49,16 +47,16 @@ fn expect_no_answer_until_undo(tab: BrowserTab) {
 test "a search stops if the ripples change under it" {
   tab = open_small()
   tab.type("Depth", "30")
-  tab.click(button)
+  tab.click(search_button)
   tab.type("Strength", "90")
   wait_for_search(tab)
-  expect tab.value("Depth") == "30" and tab.is_visible("The pool changed, so the search stopped.")
+  expect tab.value("Depth") == "30" and tab.is_visible(search_stopped)
 }
 
 test "a drag of the pace hides the answer, and one Undo brings both back" {
   set_time_limit(120s)
   tab = open_loop(test_pool())
-  tab.click(button)
+  tab.click(search_button)
   wait_for_search(tab)
   (answer, depth) = (tab.texts(css(".peak")), tab.value("Depth"))
   expect answer == ["{depth} cm"]
@@ -74,22 +72,22 @@ test "a drag of the pace hides the answer, and one Undo brings both back" {
 
 test "a search stops if the pace changes under it" {
   tab = open_loop(test_pool())
-  tab.click(button)
+  tab.click(search_button)
   tab.type("Pace", "95")
   wait_for_search(tab)
-  expect tab.value("Depth") == "140" and tab.is_visible("The pool changed, so the search stopped.")
+  expect tab.value("Depth") == "140" and tab.is_visible(search_stopped)
 }
 
 test "a search that was stopped partway gives no answer, even for the pool that it began on" {
   set_time_limit(120s)
   tab = open_small()
-  tab.click(button)
+  tab.click(search_button)
   expect becomes_true(5s, () => tab.count(css(".sharpness rect")) > 0)
   for step in ["Tiles and shape", "Phone"] { tab.click(step) }
   wait_for_search(tab)
   tab.click("Undo")
   expect 0 < tab.count(css(".sharpness rect")) < 57 and tab.count(css(".peak")) == 0
-  tab.click(button)
+  tab.click(search_button)
   wait_for_search(tab)
   expect tab.value("Depth") == "115" and tab.count(css(".sharpness rect")) == 57
 }
@@ -97,48 +95,46 @@ test "a search that was stopped partway gives no answer, even for the pool that 
 test "a depth that's chosen during a search is kept" {
   set_time_limit(120s)
   tab = open_small()
-  tab.click(button)
+  tab.click(search_button)
   tab.type("Depth", "250")
   wait_for_search(tab)
   expect tab.value("Depth") == "250"
-  tab.click(button)
+  tab.click(search_button)
   expect tab.value("Depth") == "115"
 }
 
 test "calm water has no lines to sharpen" {
   tab = open_small()
   for _ in 0..4 { tab.click("Remove") }
-  expect tab.is_disabled(button)
+  expect tab.is_disabled(search_button)
 }
 
 test "nor has a pool that's covered by a patch" {
   width = each(99, 100)
   tab = open_small(address: link_to(lagoon_with([Patch { left: 0, top: 0, width, height: 100 }])))
-  expect tab.is_disabled(button) == (width == 100)
+  expect tab.is_disabled(search_button) == (width == 100)
 }
 
 test "playing, searching and editing all at once end in the right picture" {
   set_time_limit(120s)
   tab = open_small()
-  for step in ["Play", button, "Tiles and shape", "Jade glaze"] { tab.click(step) }
+  for step in ["Play", search_button, "Tiles and shape", "Jade glaze"] { tab.click(step) }
   wait_for_search(tab)
   tab.type("Frame", "20")
   expect_picture(tab, Scene { ..Preset.lagoon.scene(), depth: 115, glaze: :jade }, frame: 20)
 }
 
-const stopped = "The pool changed, so the search stopped."
-
 test "a search of one's own pool stops when a link with the same water is opened" {
   set_time_limit(120s)
   tab = open_small()
-  for step in ["Hammam", "Copy a link", "Tiles and shape", "Rose glaze", "Large", button] {
+  for step in ["Hammam", "Copy a link", "Tiles and shape", "Rose glaze", "Large", search_button] {
     tab.click(step)
   }
 
   address = "/#{(tab.copied() else "").cut('#').1 else ""}"
   tab.visit(address)
   wait_for_search(tab)
-  expect tab.is_visible(stopped)
+  expect tab.is_visible(search_stopped)
   wait(10s)
   expect_picture(tab, Preset.hammam.scene())
   expect tab.address() == address
@@ -166,7 +162,7 @@ fn search_between(before: [Move], during: [Move]) -> BrowserTab {
   tab = open_small()
   for step in ["Hammam", "Tiles and shape", "Rose glaze"] { tab.click(step) }
   for move in before { make(tab, move) }
-  tab.click(button)
+  tab.click(search_button)
   for move in during { make(tab, move) }
   expect tab.is_visible("Trying every depth…")
   tab
@@ -194,7 +190,7 @@ test "however a link is opened or left during a search, the search stops and cha
   tab = search_between(before, during)
   (address, own) = (tab.address(), remembered(tab))
   wait_for_search(tab)
-  expect tab.is_visible(stopped)
+  expect tab.is_visible(search_stopped)
   expect (tab.value("Depth"), tab.address(), remembered(tab)) == ("140", address, own)
 }
 
@@ -202,7 +198,7 @@ test "a search that's asked of a link's pool outlasts changes to it, and makes i
   set_time_limit(120s)
   tab = search_between([:open_link], [:glaze, :undo, :open_broken_link])
   wait_for_search(tab)
-  expect not tab.is_visible(stopped)
+  expect not tab.is_visible(search_stopped)
   expect remembered(tab) == Scene { ..Preset.hammam.scene(), depth: 115 }
   tab.click("Undo")
   expect remembered(tab) == Scene { ..Preset.hammam.scene(), glaze: :rose }

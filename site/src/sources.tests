@@ -1,5 +1,9 @@
-import test_tabs { BrowserTab, becomes_true, css }
-import ./helpers { glimpse, open_paused, open_small, pool, remembered }
+import test_tabs { BrowserTab, css }
+import ./hands { Hand }
+import ./helpers {
+  glimpse, open_paused, open_small, pool, remembered, search_button, search_stopped,
+  wait_for_search,
+}
 import ./pool/presets { Preset }
 
 with test_tabs
@@ -12,14 +16,18 @@ fn spot(tab: BrowserTab, number: Int) -> (Int, Int) {
   ((x * 100.0).round().to_int_clamped(), (y * 100.0).round().to_int_clamped())
 }
 
-fn point(tab: BrowserTab, x: F64, y: F64) {
+// `x` and `y` are in hundredths of the picture.
+fn point(tab: BrowserTab, x: F64, y: F64, hand: Hand = :mouse) {
   water = tab.bounding_box(pool())
-  tab.point_at(pool(), water.width * x / 100.0, water.height * y / 100.0)
+  hand.move_to(tab, pool(), water.width * x / 100.0, water.height * y / 100.0)
+}
+
+fn hold_marker(tab: BrowserTab, number: Int, hand: Hand = :mouse) {
+  hand.press(tab, "Move ripple {number}", 15.0, 15.0)
 }
 
 fn start_drag(tab: BrowserTab, number: Int) {
-  tab.hover("Move ripple {number}")
-  tab.pointer_down()
+  hold_marker(tab, number)
   point(tab, 40.0, 50.0)
 }
 
@@ -72,8 +80,7 @@ test "a press on a marker that strays 3 pixels is a click, and one that strays 4
   (pixels, is_drag) = each((3.0, false), (4.0, true))
   tab = open_paused()
   before = tab.bounding_box("Move ripple 2")
-  tab.point_at("Move ripple 2", 15.0, 15.0)
-  tab.pointer_down()
+  hold_marker(tab, 2)
   tab.point_at("Move ripple 2", 15.0 + pixels, 15.0)
   tab.pointer_up()
   expect (tab.bounding_box("Move ripple 2") != before) == is_drag
@@ -88,7 +95,7 @@ test "a drag that's interrupted puts the ripple back" {
   tab.pointer_up()
   expect spot(tab, 1) == (19, 28)
 
-  tab.finger_down("Move ripple 1", 15.0, 15.0)
+  hold_marker(tab, 1, hand: :finger)
   tab.finger_move(pool(), 300.0, 200.0)
   expect spot(tab, 1) != (19, 28)
   tab.cancel_touch()
@@ -183,19 +190,14 @@ test "adding a ripple on a phone leaves the page scrolled to its settings" {
   expect tab.is_focused("Move ripple 5") and tab.bounding_box(css("aside")).y == settings.y
 }
 
-const search = "Find the sharpest depth"
-
-fn finish_search(tab: BrowserTab) { expect becomes_true(5s, () => tab.is_visible(search)) }
-
 test "a ripple that's held while a search ends still follows the pointer" {
   set_time_limit(120s)
   tab = open_paused()
   before = tab.bounding_box("Move ripple 1")
-  tab.click(search)
-  tab.point_at("Move ripple 1", 15.0, 15.0)
-  tab.pointer_down()
+  tab.click(search_button)
+  hold_marker(tab, 1)
   expect tab.value("Depth") == "140"
-  finish_search(tab)
+  wait_for_search(tab)
   expect tab.value("Depth") == "115"
   tab.point_at("Move ripple 1", 115.0, 15.0)
   tab.pointer_up()
@@ -210,51 +212,24 @@ test "a ripple that's held while a search ends still follows the pointer" {
   expect tab.value("Depth") == "140" and tab.is_disabled("Undo")
 }
 
-type Hand = mouse | finger
-
-fn hold_marker(tab: BrowserTab, hand: Hand) {
-  match hand {
-    :mouse => {
-      tab.hover("Move ripple 1")
-      tab.pointer_down()
-    }
-    :finger => tab.finger_down("Move ripple 1", 15.0, 15.0)
-  }
-}
-
-fn pull_to(tab: BrowserTab, hand: Hand, x: F64, y: F64) {
-  water = tab.bounding_box(pool())
-  match hand {
-    :mouse => point(tab, x, y)
-    :finger => tab.finger_move(pool(), water.width * x / 100.0, water.height * y / 100.0)
-  }
-}
-
-fn let_go(tab: BrowserTab, hand: Hand) {
-  match hand {
-    :mouse => tab.pointer_up()
-    :finger => tab.finger_up()
-  }
-}
-
 test "a search's answer neither ends a drag nor revives one, and outlasts it" {
   set_time_limit(5m)
   tab = open_paused()
-  tab.click(search)
-  finish_search(tab)
+  tab.click(search_button)
+  wait_for_search(tab)
 
   // From here on the answer is known, so a search ends as soon as it's begun.
   for hand in Hand.all {
     for depth in ["115", "200"] {
       for (escapes_before, escapes_after) in [(false, false), (true, false), (false, true)] {
         tab.type("Depth", depth)
-        hold_marker(tab, hand)
+        hold_marker(tab, 1, hand: hand)
         if escapes_before { tab.press_in("Move ripple 1", "escape") }
-        tab.press_in(search, "enter")
-        pull_to(tab, hand, 40.0, 50.0)
+        tab.press_in(search_button, "enter")
+        point(tab, 40.0, 50.0, hand: hand)
         expect spot(tab, 1) == if escapes_before { (19, 28) } else { (40, 50) }
         if escapes_after { tab.press_in("Move ripple 1", "escape") }
-        let_go(tab, hand)
+        hand.let_go(tab)
         expect tab.value("Depth") == "115"
         if not escapes_before and not escapes_after { tab.click("Undo") }
         expect spot(tab, 1) == (19, 28) and tab.value("Depth") == "115"
@@ -265,10 +240,10 @@ test "a search's answer neither ends a drag nor revives one, and outlasts it" {
 
 test "dragging a ripple before a search ends stops the search" {
   tab = open_paused()
-  tab.click(search)
+  tab.click(search_button)
   start_drag(tab, 1)
-  finish_search(tab)
-  expect tab.is_visible("The pool changed, so the search stopped.")
+  wait_for_search(tab)
+  expect tab.is_visible(search_stopped)
   point(tab, 60.0, 50.0)
   tab.pointer_up()
   expect spot(tab, 1) == (60, 50) and tab.value("Depth") == "140"

@@ -1,8 +1,8 @@
 import json
 import test_tabs { BrowserTab, css }
+import ./hands { along }
 import ./helpers {
-  along, expect_picture, lagoon_with, link_to, open_loop, open_paused, open_small, remembered,
-  test_pool,
+  expect_picture, lagoon_with, link_to, open_loop, open_paused, open_small, remembered, test_pool,
 }
 import ./pool/patch { Patch }
 import ./pool/presets { Preset }

@@ -1,8 +1,8 @@
-import ../helpers { test_pool }
 import ./floor { Span }
 import ./patch { Spot }
 import ./rhythm { LoopSeconds, Tempo }
 import ./scene { Ripple, Strength }
+import ../helpers { test_pool }
 
 fn sharpest_depth(strength: Strength) -> Int {
   swell = Ripple { x: 500, y: 500, kind: :swell, heading: 90, wavelength: 16, reach: 60, strength }

@@ -1,8 +1,8 @@
-import ../helpers { test_pool }
 import ./patch { Patch, Spot }
 import ./patch_model { is_inside }
 import ./presets { Preset }
 import ./scene { Kind, Ripple, Shape }
+import ../helpers { test_pool }
 
 test "a picture has its shape's size, and calm water meters as even" (shape: Shape) {
   picture = render(Scene { shape }, 0, 1)

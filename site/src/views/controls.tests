@@ -1,5 +1,9 @@
-import test_tabs { BrowserTab, becomes_true, css, wait }
-import ../helpers { along, expect_picture, link_to, open_phone, open_small, remembered }
+import test_tabs { BrowserTab, css, wait }
+import ../hands { along }
+import ../helpers {
+  expect_picture, link_to, open_phone, open_small, remembered, search_button, search_stopped,
+  wait_for_search,
+}
 import ../pool/patch { Spot }
 import ../pool/presets { Preset }
 import ../pool/scene { Scene }
@@ -192,11 +196,13 @@ test "a touch that comes to nothing doesn't stop a search or overrule it, but a 
   set_time_limit(5m)
   (slider, is_tap) = each(("Sun height", false), ("Depth", false), ("Sun height", true))
   tab = open_phone()
-  tab.click("Find the sharpest depth")
+  tab.click(search_button)
   touch(tab, slider, 50)
+
+  // The finger stays for as long as a search may take.
   wait(5s)
   if is_tap { tab.finger_up() } else { tab.cancel_touch() }
-  expect becomes_true(5s, () => tab.is_visible("Find the sharpest depth"))
+  wait_for_search(tab)
   expect tab.value("Depth") == if is_tap { "140" } else { "115" }
-  expect tab.is_visible("The pool changed, so the search stopped.") == is_tap
+  expect tab.is_visible(search_stopped) == is_tap
 }

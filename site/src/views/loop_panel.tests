@@ -1,4 +1,5 @@
 import test_tabs { BrowserTab, css }
+import ../hands { tab_to }
 import ../helpers { expect_picture, link_to, open_loop, open_small, remembered, test_pool }
 import ../pool/scene { Ripple, Scene }
 
@@ -125,14 +126,6 @@ test "on a phone a finger alone slides the pace to either end, as one step each"
   expect tab.value("Pace") == "25"
   tab.tap("Undo")
   expect tab.value("Pace") == "100" and tab.is_disabled("Undo")
-}
-
-fn tab_to(tab: BrowserTab, target: Str) {
-  for _ in 0..40 {
-    if not tab.is_focused(target) { tab.press("tab") }
-  }
-
-  expect tab.is_focused(target)
 }
 
 test "so does the keyboard alone" {

@@ -1,6 +1,8 @@
-import test_tabs { BrowserTab, becomes_true, css }
+import test_tabs { BrowserTab, css }
+import ../hands { tab_to }
 import ../helpers {
-  expect_picture, figures, lagoon_with, meter, open_patches, open_small, remembered, settle,
+  expect_picture, figures, lagoon_with, meter, open_patches, open_small, remembered, search_button,
+  settle, wait_for_search,
 }
 import ../pool/presets { Preset }
 
@@ -71,8 +73,9 @@ test "the sliders follow the chosen patch, though their ranges change with it" {
 test "the search's answer outlasts darkening a patch, but not widening it" {
   set_time_limit(120s)
   tab = open_patches([Spot.icons.patch])
-  tab.click("Find the sharpest depth")
-  expect becomes_true(5s, () => tab.count(css(".peak")) == 1)
+  tab.click(search_button)
+  wait_for_search(tab)
+  expect tab.count(css(".peak")) == 1
   answer = tab.texts(css(".peak"))
   tab.type("Darkening", "50")
   expect tab.texts(css(".peak")) == answer
@@ -85,11 +88,12 @@ test "the search's answer outlasts darkening a patch, but not widening it" {
 test "a slide of the darkening is one step to undo, even if a search ends in the middle of it" {
   set_time_limit(120s)
   tab = open_patches([Spot.icons.patch], width: 1280)
-  tab.click("Find the sharpest depth")
+  tab.click(search_button)
   tab.point_at("Darkening", 50.0, 10.0)
   tab.pointer_down()
   expect tab.value("Darkening") != "0" and tab.value("Depth") == "140"
-  expect becomes_true(5s, () => tab.value("Depth") != "140")
+  wait_for_search(tab)
+  expect tab.value("Depth") != "140"
   depth = tab.value("Depth")
   tab.point_at("Darkening", 100.0, 10.0)
   tab.pointer_up()
@@ -140,16 +144,6 @@ test "the contrast is the chosen patch's, and counts a darker one that lies over
   expect 4.5 < under <= contrast(tab)
   tab.click("Remove")
   expect contrast(tab) == 2.1
-}
-
-// Presses Tab until the control has the focus.
-fn tab_to(tab: BrowserTab, target: Str) {
-  for _ in 0..60 {
-    if tab.is_focused(target) { return }
-    tab.press("tab")
-  }
-
-  expect tab.is_focused(target)
 }
 
 fn expect_readable_clock(tab: BrowserTab, place: Str) {
