@@ -2,6 +2,7 @@ import json
 import random
 import test_tabs { BrowserTab, css }
 import ./helpers { expect_picture, link_to, open_paused, open_small, remembered }
+import ./moves { Move }
 import ./pool/presets { Preset }
 import ./pool/scene { Scene }
 
@@ -136,6 +137,14 @@ fn ModelTab.open_link(edit self, preset: Preset) {
   @look_at(preset, true)
 }
 
+fn ModelTab.can_make(self, move: Move) -> Bool {
+  match move {
+    :back => @address > 0
+    :forward => @address + 1 < @addresses.size
+    else => true
+  }
+}
+
 // Goes back or forward.
 fn ModelTab.go(edit self, pages: Int, own: Preset) {
   @address += pages
@@ -169,13 +178,15 @@ fn ModelTab.undo(edit self, edit log: List<Write>) {
   while log.size > @steps[@at].writes_before and log.last()?.author == @name { _ = log.pop() }
 }
 
-type Deed = open_link | choose | undo | redo | back | forward | reopen
-
-const deeds: List<Deed> = [
-  :open_link, :open_link, :open_link, :choose, :choose, :choose, :choose,
-  :undo, :undo, :undo, :undo, :undo, :undo, :redo, :redo,
-  :back, :back, :back, :forward, :forward, :reopen,
-]
+// A move is listed as many times as it's likely.
+fn moves_with(preset: Preset) -> List<Move> {
+  (link, choice) = (Move.open_link(preset.scene()), Move.click(preset.label))
+  [
+    link, link, link, choice, choice, choice, choice,
+    :undo, :undo, :undo, :undo, :undo, :undo, :redo, :redo,
+    :back, :back, :back, :forward, :forward, :reopen,
+  ]
+}
 
 // With so few pools, a link or a change is often of one that's showing or remembered.
 const pools: List<Preset> = [:lagoon, :hammam, :night, :shallows]
@@ -194,35 +205,19 @@ test "whatever two tabs do by turns, they show and remember what a plain model d
     (tab, preset) = (tabs[turn], pools[dice.below(pools.size)])
     own = log[log.size - 1].preset
     edit model = models[turn]
-    match deeds[dice.below(deeds.size)] {
-      :open_link => {
-        tab.visit(link_to(preset.scene()))
-        model.open_link(preset)
-      }
-      :choose => {
-        tab.click(preset.label)
-        model.choose(preset, edit log)
-      }
-      :undo => {
-        tab.press("ctrl+z")
-        model.undo(edit log)
-      }
-      :redo => {
-        tab.press("ctrl+shift+z")
-        model.redo(edit log)
-      }
-      :back => if model.address > 0 {
-        tab.back()
-        model.go(-1, own)
-      }
-      :forward => if model.address + 1 < model.addresses.size {
-        tab.forward()
-        model.go(1, own)
-      }
-      :reopen => {
-        tab.visit("/?elsewhere")
-        tab.visit("/")
-        model = ModelTab { name: number, steps: [Step { preset: own }] }
+    moves = moves_with(preset)
+    move = moves[dice.below(moves.size)]
+    if model.can_make(move) {
+      move.make(tab)
+      match move {
+        :open_link(_) => model.open_link(preset)
+        :click(_) => model.choose(preset, edit log)
+        :undo => model.undo(edit log)
+        :redo => model.redo(edit log)
+        :back => model.go(-1, own)
+        :forward => model.go(1, own)
+        :reopen => model = ModelTab { name: number, steps: [Step { preset: own }] }
+        else => panic("no other move is drawn")
       }
     }
 

@@ -4,6 +4,7 @@ import ./helpers {
   expect_picture, lagoon_with, link_to, open_loop, open_small, remembered, search_button,
   search_stopped, test_pool, wait_for_search,
 }
+import ./moves { Move }
 import ./pool/focus
 import ./pool/patch { Patch }
 import ./pool/presets { Preset }
@@ -142,46 +143,35 @@ test "a search of one's own pool stops when a link with the same water is opened
 }
 
 // Every pool that these lead to has Hammam's water, so the water can't tell them apart.
-type Move = open_link | open_other_link | open_broken_link | glaze | undo | redo | back | forward
-
-fn make(tab: BrowserTab, move: Move) {
-  match move {
-    :open_link => tab.visit(link_to(Preset.hammam.scene()))
-    :open_other_link => tab.visit(link_to(Scene { ..Preset.hammam.scene(), glaze: :sand }))
-    :open_broken_link => tab.visit("/#pool=eyJy")
-    :glaze => tab.click("Slate glaze")
-    :undo => tab.click("Undo")
-    :redo => tab.click("Redo")
-    :back => tab.back()
-    :forward => tab.forward()
-  }
-}
+const link = Move.open_link(Preset.hammam.scene())
+const other_link = Move.open_link(Scene { ..Preset.hammam.scene(), glaze: :sand })
+const glaze = Move.click("Slate glaze")
 
 // Starts from one's own Hammam in Rose.
 fn search_between(before: [Move], during: [Move]) -> BrowserTab {
   tab = open_small()
   for step in ["Hammam", "Tiles and shape", "Rose glaze"] { tab.click(step) }
-  for move in before { make(tab, move) }
+  for move in before { move.make(tab, uses_toolbar: true) }
   tab.click(search_button)
-  for move in during { make(tab, move) }
+  for move in during { move.make(tab, uses_toolbar: true) }
   expect tab.is_visible("Trying every depth…")
   tab
 }
 
 const ways_to_another_pool: List<(List<Move>, List<Move>)> = [
-  ([], [:open_link]),
-  ([], [:open_link, :undo]),
-  ([:undo], [:open_link]),
-  ([:open_link], [:open_other_link]),
-  ([:open_link], [:undo]),
-  ([:open_link], [:undo, :redo]),
-  ([:open_link, :undo], [:redo]),
-  ([:open_link, :glaze], [:undo]),
-  ([:open_link, :glaze], [:open_link]),
-  ([:open_link, :open_other_link], [:undo]),
-  ([:open_link], [:back]),
-  ([:open_link, :back], [:forward]),
-  ([:open_link, :back], [:undo]),
+  ([], [link]),
+  ([], [link, :undo]),
+  ([:undo], [link]),
+  ([link], [other_link]),
+  ([link], [:undo]),
+  ([link], [:undo, :redo]),
+  ([link, :undo], [:redo]),
+  ([link, glaze], [:undo]),
+  ([link, glaze], [link]),
+  ([link, other_link], [:undo]),
+  ([link], [:back]),
+  ([link, :back], [:forward]),
+  ([link, :back], [:undo]),
 ]
 
 test "however a link is opened or left during a search, the search stops and changes nothing" {
@@ -196,7 +186,7 @@ test "however a link is opened or left during a search, the search stops and cha
 
 test "a search that's asked of a link's pool outlasts changes to it, and makes it one's own" {
   set_time_limit(120s)
-  tab = search_between([:open_link], [:glaze, :undo, :open_broken_link])
+  tab = search_between([link], [glaze, :undo, :open_broken_link])
   wait_for_search(tab)
   expect not tab.is_visible(search_stopped)
   expect remembered(tab) == Scene { ..Preset.hammam.scene(), depth: 115 }

@@ -1,9 +1,9 @@
-import json
-import test_tabs { BrowserTab, css }
+import test_tabs { css }
 import ./hands { along }
 import ./helpers {
   expect_picture, lagoon_with, link_to, open_loop, open_paused, open_small, remembered, test_pool,
 }
+import ./moves { Move }
 import ./pool/patch { Patch }
 import ./pool/presets { Preset }
 import ./pool/scene { Ripple }
@@ -79,21 +79,10 @@ test "a second tab that's only looked at doesn't replace the saved pool" {
   expect second.value("Depth") == "45"
 }
 
-type Look = link | other_link | broken_link | undo | redo | reload | choose | scrub | save_dialog
-
-fn look(tab: BrowserTab, step: Look) {
-  match step {
-    :link => tab.visit(link_to(Preset.night.scene()))
-    :other_link => tab.visit(link_to(Preset.hammam.scene()))
-    :broken_link => tab.visit("/#pool=eyJy")
-    :undo => tab.press("ctrl+z")
-    :redo => tab.press("ctrl+shift+z")
-    :reload => tab.reload()
-    :choose => tab.click("Ripple 2")
-    :scrub => tab.type("Frame", "9")
-    :save_dialog => for button in ["Save…", "Cancel"] { tab.click(button) }
-  }
-}
+const ways_to_look: List<Move> = [
+  :open_link(Preset.night.scene()), :open_link(Preset.hammam.scene()), :open_broken_link,
+  :undo, :redo, :reload, :click("Ripple 2"), :scrub, :open_and_cancel_save,
+]
 
 test "no amount of looking replaces the remembered pool" {
   set_time_limit(5m)
@@ -102,11 +91,10 @@ test "no amount of looking replaces the remembered pool" {
   tab.click("Ripple 2")
   tab.reload()
 
-  // Each kind of step comes straight after each other kind.
-  for step in Look.all.flat_map(first => Look.all.flat_map(second => [first, second])) {
-    look(tab, step)
-    expect json.try_decode<Scene>(tab.stored(:local, "scene") else "")
-      == Scene { ..Preset.lagoon.scene(), depth: 45 }
+  // Each kind of move comes straight after each other kind.
+  for move in ways_to_look.flat_map(first => ways_to_look.flat_map(second => [first, second])) {
+    move.make(tab)
+    expect remembered(tab) == Scene { ..Preset.lagoon.scene(), depth: 45 }
   }
 }
 
