@@ -1,6 +1,5 @@
 import test_tabs { css }
-import ./hands { drag_pace }
-import ./helpers { expect_picture, link_to, open_loop, open_small, remembered, test_pool }
+import ./helpers { expect_picture, link_to, open_loop, open_small, test_pool }
 import ./pool/patch { Spot }
 import ./pool/presets { Preset }
 import ./pool/scene { Ripple }
@@ -30,80 +29,6 @@ test "a link that's pasted into an open page is opened too" {
   expect_picture(tab, Preset.night.scene())
 }
 
-test "someone who only looks at a link still has their own pool the next day" {
-  mine = open_small()
-  mine.type("Depth", "45")
-  mine.click("Ripple 2")
-  mine.close()
-  open_small(address: link_to(Preset.night.scene())).close()
-  expect_picture(open_small(), Scene { ..Preset.lagoon.scene(), depth: 45 })
-}
-
-test "a link's pool outlasts a reload, and is remembered once it's changed" {
-  tab = open_small(address: link_to(Preset.night.scene()))
-  tab.reload()
-  expect_picture(tab, Preset.night.scene())
-  tab.type("Depth", "45")
-  tab.click("Ripple 2")
-  tab.reload()
-  expect_picture(tab, Scene { ..Preset.night.scene(), depth: 45 })
-}
-
-test "a link's pool still outlasts a reload after its pace is dragged away and back" {
-  tab = open_loop(Preset.night.scene())
-  drag_pace(tab, [50, 100])
-  expect remembered(tab) is none
-  tab.reload()
-  expect_picture(tab, Preset.night.scene())
-}
-
-test "undoing a change to a link's pool puts one's own back in the browser's memory" {
-  tab = open_small()
-  tab.click("Hammam")
-  tab.visit(link_to(Preset.night.scene()))
-  tab.type("Depth", "45")
-  tab.click("Undo")
-  expect_picture(tab, Preset.night.scene())
-  expect_picture(open_small(), Preset.hammam.scene())
-}
-
-test "Back leaves a link's pool and Forward returns to it, unless it has been changed" {
-  tab = open_small()
-  tab.click("Hammam")
-  tab.visit(link_to(Preset.lagoon.scene()))
-  tab.back()
-  expect_picture(tab, Preset.hammam.scene())
-  tab.forward()
-  expect_picture(tab, Preset.lagoon.scene())
-  tab.back()
-  expect_picture(tab, Preset.hammam.scene())
-  tab.type("Depth", "100")
-  tab.press("enter")
-  tab.reload()
-  expect_picture(tab, Scene { ..Preset.hammam.scene(), depth: 100 })
-
-  tab.visit(link_to(Preset.lagoon.scene()))
-  tab.type("Depth", "200")
-  tab.press("enter")
-  tab.back()
-  expect tab.value("Depth") == "200"
-  tab.reload()
-  expect_picture(tab, Scene { ..Preset.lagoon.scene(), depth: 200 })
-}
-
-test "Back shows one's own pool after a reload of the link, or where it couldn't be saved" {
-  is_full = each(false, true)
-  tab = open_small()
-  tab.click("Lido")
-  tab.set_storage_full(is_full)
-  tab.click("Hammam")
-  tab.visit(link_to(Preset.night.scene()))
-  if not is_full { tab.reload() }
-  for button in ["Shallows", "Undo"] { tab.click(button) }
-  tab.back()
-  expect_picture(tab, Preset.hammam.scene())
-}
-
 test "a broken link leaves another link's pool showing" {
   tab = open_small(address: link_to(Preset.night.scene()))
   tab.visit("/#pool=eyJy")
@@ -125,7 +50,7 @@ test "a link that says nothing of patches opens with none, even over a pool that
   expect_picture(tab, Scene { ripples: [Ripple { x: 300, y: 400 }], depth: 45 })
 }
 
-test "a link or a remembered pool is refused if a patch breaks a limit" {
+test "a link is refused if a patch breaks a limit" {
   broken: List<Text> = [
     List.filled(5, `{"left":0,"top":0,"width":15,"height":100}`).join(","),
     `{"left":90,"top":0,"width":20,"height":100}`,
@@ -142,11 +67,8 @@ test "a link or a remembered pool is refused if a patch breaks a limit" {
 
   pools = broken.map(patches => `{"patches":[` + patches + "]}")
   for pool in pools { expect read_scene(codec.base64(pool)) is none }
-  pool = pools[each(0, 1)]
   tab = open_small()
-  tab.store(:local, "scene", pool)
-  tab.reload()
-  tab.visit("/#pool={codec.base64(pool)}")
+  tab.visit("/#pool={codec.base64(pools[each(0, 1)])}")
   expect tab.has_text(css(".toast"), "its pool couldn't be opened")
   expect_picture(tab, Preset.lagoon.scene())
 }
@@ -157,18 +79,12 @@ test "patches that are just within the limits are let in" {
   expect scene?.patches.size == 4
 }
 
-test "a link or a remembered pool that says nothing of the pace opens at 100%" {
+test "a link that says nothing of the pace opens at 100%" {
   older = `{"ripples":[{"x":300,"y":400,"tempo":15}],"depth":45,"seconds":10,"patches":[]}`
   tab = open_loop(test_pool())
   tab.type("Pace", "50")
   tab.click("Ripples")
-  if each(true, false) {
-    tab.visit("/#pool={codec.base64(older)}")
-  } else {
-    tab.store(:local, "scene", older)
-    tab.reload()
-  }
-
+  tab.visit("/#pool={codec.base64(older)}")
   tab.click("Loop")
   expect tab.value("Pace") == "100"
   tab.type("Frame", "40")
@@ -176,11 +92,9 @@ test "a link or a remembered pool that says nothing of the pace opens at 100%" {
   expect_picture(tab, Scene { ripples: [ripple], depth: 45, seconds: 10 }, frame: 40)
 }
 
-test "a link or a remembered pool is refused if its pace is out of range or off its steps" {
+test "a link is refused if its pace is out of range or off its steps" {
   pool = `{"pace":` + each("20", "205", "52", "50.5") + "}"
   tab = open_small()
-  tab.store(:local, "scene", pool)
-  tab.reload()
   tab.visit("/#pool={codec.base64(pool)}")
   expect tab.has_text(css(".toast"), "its pool couldn't be opened")
   expect_picture(tab, Preset.lagoon.scene())

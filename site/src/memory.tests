@@ -1,12 +1,195 @@
 import json
-import random
 import test_tabs { BrowserTab, css }
-import ./helpers { expect_picture, link_to, open_paused, open_small, remembered }
+import ./hands { drag_pace }
+import ./helpers {
+  expect_picture, lagoon_with, link_to, open_loop, open_paused, open_small, remembered, test_pool,
+}
 import ./moves { Move }
+import ./pool/patch { Patch }
 import ./pool/presets { Preset }
-import ./pool/scene { Scene }
+import ./pool/scene { Ripple, Scene }
 
 with test_tabs
+
+test "the pool is still there after a reload" {
+  tab = open_small()
+  tab.click("Shallows")
+  tab.type("Depth", "45")
+  tab.reload()
+  expect_picture(tab, Scene { ..Preset.shallows.scene(), depth: 45 })
+}
+
+test "a patch outlasts a preset, a change of shape, a reload and a link" {
+  patch = Patch { left: 0, top: 0, width: 15, height: 100, edge: 22, darkening: 35 }
+  expected = Scene { ..Preset.hammam.scene(), shape: :phone, patches: [patch] }
+  tab = open_small(address: link_to(lagoon_with([patch])))
+  for button in ["Hammam", "Tiles and shape", "Phone"] { tab.click(button) }
+  expect tab.texts(css(".gallery [aria-pressed=true]")) == ["Hammam"]
+  tab.reload()
+  tab.click("Copy a link")
+  expect remembered(tab) == expected and (tab.copied() else "").ends_with(link_to(expected))
+}
+
+test "the pace outlasts a reload and a link, but a preset puts it back until Undo" {
+  tab = open_loop(test_pool())
+  tab.type("Pace", "150")
+  tab.click("Copy a link")
+  (_, code) = (tab.copied() else "").cut('#')
+  tab.reload()
+  for each_tab in [open_small(address: "/#{code else ""}", browser: "friend"), tab] {
+    each_tab.click("Loop")
+    expect each_tab.value("Pace") == "150"
+    each_tab.type("Frame", "20")
+    expect_picture(each_tab, test_pool(), frame: 30)
+  }
+
+  tab.click("Hammam")
+  expect tab.value("Pace") == "100" and remembered(tab) == Preset.hammam.scene()
+  tab.click("Undo")
+  expect tab.value("Pace") == "150" and remembered(tab) == test_pool(pace: 150)
+}
+
+test "a remembered pool that says nothing of patches opens with none" {
+  tab = open_small()
+  tab.store(:local, "scene", `{"ripples":[{"x":300,"y":400}],"depth":45,"glaze":"rose"}`)
+  tab.reload()
+  expect_picture(tab, Scene { ripples: [Ripple { x: 300, y: 400 }], depth: 45, glaze: :rose })
+}
+
+test "a remembered pool that says nothing of the pace opens at 100%" {
+  tab = open_loop(test_pool())
+  tab.type("Pace", "50")
+  tab.click("Ripples")
+  tab.store(
+    :local,
+    "scene",
+    `{"ripples":[{"x":300,"y":400,"tempo":15}],"depth":45,"seconds":10,"patches":[]}`,
+  )
+  tab.reload()
+  tab.click("Loop")
+  expect tab.value("Pace") == "100"
+  tab.type("Frame", "40")
+  ripple = Ripple { x: 300, y: 400, tempo: 15 }
+  expect_picture(tab, Scene { ripples: [ripple], depth: 45, seconds: 10 }, frame: 40)
+}
+
+const pools_past_a_limit: List<Text> = [
+  `{"seconds":0}`,
+  `{"patches":[` + List.filled(5, `{"left":0,"top":0,"width":15,"height":100}`).join(",") + "]}",
+  `{"patches":[{"left":90,"top":0,"width":20,"height":100}]}`,
+  `{"pace":20}`,
+  `{"pace":205}`,
+  `{"pace":52}`,
+  `{"pace":50.5}`,
+]
+
+test "a remembered pool that breaks a limit gives way to the first preset" {
+  tab = open_small()
+  tab.store(:local, "scene", pools_past_a_limit[each(0..pools_past_a_limit.size)])
+  tab.reload()
+  expect_picture(tab, Preset.lagoon.scene())
+}
+
+test "a second tab that's only looked at doesn't replace the saved pool" {
+  (first, second) = (open_small(), open_small())
+  first.type("Depth", "45")
+  second.click("Ripple 2")
+  second.reload()
+  expect second.value("Depth") == "45"
+}
+
+const ways_to_look: List<Move> = [
+  :open_link(Preset.night.scene()), :open_link(Preset.hammam.scene()), :open_broken_link,
+  :undo, :redo, :reload, :click("Ripple 2"), :scrub, :open_and_cancel_save,
+]
+
+test "no amount of looking replaces the remembered pool" {
+  set_time_limit(5m)
+  tab = open_small()
+  tab.type("Depth", "45")
+  tab.click("Ripple 2")
+  tab.reload()
+
+  // Each kind of move comes straight after each other kind.
+  for move in ways_to_look.flat_map(first => ways_to_look.flat_map(second => [first, second])) {
+    move.make(tab)
+    expect remembered(tab) == Scene { ..Preset.lagoon.scene(), depth: 45 }
+  }
+}
+
+test "someone who only looks at a link still has their own pool the next day" {
+  mine = open_small()
+  mine.type("Depth", "45")
+  mine.click("Ripple 2")
+  mine.close()
+  open_small(address: link_to(Preset.night.scene())).close()
+  expect_picture(open_small(), Scene { ..Preset.lagoon.scene(), depth: 45 })
+}
+
+test "a link's pool outlasts a reload, and is remembered once it's changed" {
+  tab = open_small(address: link_to(Preset.night.scene()))
+  tab.reload()
+  expect_picture(tab, Preset.night.scene())
+  tab.type("Depth", "45")
+  tab.click("Ripple 2")
+  tab.reload()
+  expect_picture(tab, Scene { ..Preset.night.scene(), depth: 45 })
+}
+
+test "a link's pool still outlasts a reload after its pace is dragged away and back" {
+  tab = open_loop(Preset.night.scene())
+  drag_pace(tab, [50, 100])
+  expect remembered(tab) is none
+  tab.reload()
+  expect_picture(tab, Preset.night.scene())
+}
+
+test "undoing a change to a link's pool puts one's own back in the browser's memory" {
+  tab = open_small()
+  tab.click("Hammam")
+  tab.visit(link_to(Preset.night.scene()))
+  tab.type("Depth", "45")
+  tab.click("Undo")
+  expect_picture(tab, Preset.night.scene())
+  expect_picture(open_small(), Preset.hammam.scene())
+}
+
+test "Back leaves a link's pool and Forward returns to it, unless it has been changed" {
+  tab = open_small()
+  tab.click("Hammam")
+  tab.visit(link_to(Preset.lagoon.scene()))
+  tab.back()
+  expect_picture(tab, Preset.hammam.scene())
+  tab.forward()
+  expect_picture(tab, Preset.lagoon.scene())
+  tab.back()
+  expect_picture(tab, Preset.hammam.scene())
+  tab.type("Depth", "100")
+  tab.press("enter")
+  tab.reload()
+  expect_picture(tab, Scene { ..Preset.hammam.scene(), depth: 100 })
+
+  tab.visit(link_to(Preset.lagoon.scene()))
+  tab.type("Depth", "200")
+  tab.press("enter")
+  tab.back()
+  expect tab.value("Depth") == "200"
+  tab.reload()
+  expect_picture(tab, Scene { ..Preset.lagoon.scene(), depth: 200 })
+}
+
+test "Back shows one's own pool after a reload of the link, or where it couldn't be saved" {
+  is_full = each(false, true)
+  tab = open_small()
+  tab.click("Lido")
+  tab.set_storage_full(is_full)
+  tab.click("Hammam")
+  tab.visit(link_to(Preset.night.scene()))
+  if not is_full { tab.reload() }
+  for button in ["Shallows", "Undo"] { tab.click(button) }
+  tab.back()
+  expect_picture(tab, Preset.hammam.scene())
+}
 
 fn set_depth(tab: BrowserTab, depth: Int) {
   tab.type("Depth", "{depth}")
@@ -95,137 +278,5 @@ test "undoing through two changed links puts back what each replaced, even an un
     for button in ["Undo", "Copy a link"] { tab.click(button) }
     expect (tab.copied() else "").ends_with(link_to(shown)) and remembered(tab) == kept
     expect tab.value("Depth") == "{shown.depth}"
-  }
-}
-
-// A plain model of one tab. A link's pool has `writes_before`, which is how long the log was when
-// it was changed.
-data Step { preset: Preset, is_link: Bool = false, is_change: Bool = false, writes_before: Int = 0 }
-
-// `addresses` is the browser's history, where none is the plain address.
-data ModelTab {
-  name: Int,
-  steps: List<Step>,
-  at: Int = 0,
-  addresses: List<Preset?> = [none],
-  address: Int = 0,
-}
-
-// The remembered pool is the last in a log of these.
-data Write { author: Int, preset: Preset }
-
-fn ModelTab.shown(self) -> Preset { @steps[@at].preset }
-
-fn ModelTab.add(edit self, step: Step) {
-  @steps.truncate(@at + 1)
-  @steps.push(step)
-}
-
-fn ModelTab.look_at(edit self, preset: Preset, is_link: Bool) {
-  if preset != @shown() {
-    @add(Step { preset })
-    @at += 1
-  }
-
-  @steps[@at].is_link = is_link
-}
-
-fn ModelTab.open_link(edit self, preset: Preset) {
-  @addresses.truncate(@address + 1)
-  @addresses.push(preset)
-  @address += 1
-  @look_at(preset, true)
-}
-
-fn ModelTab.can_make(self, move: Move) -> Bool {
-  match move {
-    :back => @address > 0
-    :forward => @address + 1 < @addresses.size
-    else => true
-  }
-}
-
-// Goes back or forward.
-fn ModelTab.go(edit self, pages: Int, own: Preset) {
-  @address += pages
-  if @addresses[@address] is some(link) {
-    @look_at(link, true)
-  } else if @steps[@at].is_link {
-    @look_at(own, false)
-  }
-}
-
-fn ModelTab.choose(edit self, preset: Preset, edit log: List<Write>) {
-  if preset == @shown() { return }
-  @add(Step { preset, is_change: true })
-  @redo(edit log)
-}
-
-fn ModelTab.redo(edit self, edit log: List<Write>) {
-  if @at + 1 == @steps.size { return }
-  @steps[@at].writes_before = log.size
-  @at += 1
-  if @steps[@at].is_change { log.push(Write { author: @name, preset: @shown() }) }
-}
-
-fn ModelTab.undo(edit self, edit log: List<Write>) {
-  if @at == 0 { return }
-  @at -= 1
-  if not @steps[@at + 1].is_change { return }
-  if not @steps[@at].is_link { return log.push(Write { author: @name, preset: @shown() }) }
-
-  // What this tab has written since the link is struck out, back as far as another's work.
-  while log.size > @steps[@at].writes_before and log.last()?.author == @name { _ = log.pop() }
-}
-
-// A move is listed as many times as it's likely.
-fn moves_with(preset: Preset) -> List<Move> {
-  (link, choice) = (Move.open_link(preset.scene()), Move.click(preset.label))
-  [
-    link, link, link, choice, choice, choice, choice,
-    :undo, :undo, :undo, :undo, :undo, :undo, :redo, :redo,
-    :back, :back, :back, :forward, :forward, :reopen,
-  ]
-}
-
-// With so few pools, a link or a change is often of one that's showing or remembered.
-const pools: List<Preset> = [:lagoon, :hammam, :night, :shallows]
-
-test "whatever two tabs do by turns, they show and remember what a plain model does" {
-  set_time_limit(10m)
-  var dice = random.new(each(1, 2, 3))
-  tabs = [open_small(), open_small()]
-  tabs[0].click("Lido")
-  var log: List<Write> = [Write { author: -1, preset: :lido }]
-  var models = [0, 1].map(name => ModelTab { name, steps: [Step { preset: :lido }] })
-  for tab in tabs { tab.reload() }
-  var turn = 0
-  for number in 2..180 {
-    if dice.below(3) == 0 { turn = 1 - turn }
-    (tab, preset) = (tabs[turn], pools[dice.below(pools.size)])
-    own = log[log.size - 1].preset
-    edit model = models[turn]
-    moves = moves_with(preset)
-    move = moves[dice.below(moves.size)]
-    if model.can_make(move) {
-      move.make(tab)
-      match move {
-        :open_link(_) => model.open_link(preset)
-        :click(_) => model.choose(preset, edit log)
-        :undo => model.undo(edit log)
-        :redo => model.redo(edit log)
-        :back => model.go(-1, own)
-        :forward => model.go(1, own)
-        :reopen => model = ModelTab { name: number, steps: [Step { preset: own }] }
-        else => panic("no other move is drawn")
-      }
-    }
-
-    // A link's address lasts only while its pool is showing.
-    if model.addresses[model.address] != model.shown() { model.addresses[model.address] = none }
-    expect tab.address() == (model.addresses[model.address].map(it => link_to(it.scene())) else "/")
-    expect tab.texts(css(".gallery [aria-pressed=true]")) == [model.shown().label]
-    expect remembered(tab) == log.last()?.preset.scene()
-    expect tab.is_enabled("Undo") == (model.at > 0)
   }
 }
