@@ -4,22 +4,12 @@ import json
 import test_tabs { BrowserTab, TestColor, becomes_true, css, open_blank_tab, wait }
 import ./pool/patch { Patches }
 import ./pool/picture
-import ./pool/presets { Preset }
-import ./pool/rhythm { PacePercent, Tempo }
+import ./pool/samples { lagoon_with }
 import ./pool/scene { Scene }
 
 pub fn pool() -> Text { css(".pool canvas") }
 
 pub fn link_to(scene: Scene) -> Text { "/#pool={codec.base64(json.encode(scene))}" }
-
-pub fn lagoon_with(patches: Patches) -> Scene { Scene { ..Preset.lagoon.scene(), patches } }
-
-// Lagoon, with rhythms of `slower`, twice that, `slower` and twice that.
-pub fn test_pool(pace: PacePercent = 100, slower: Tempo = 20) -> Scene {
-  var scene = Scene { ..Preset.lagoon.scene(), pace }
-  for at in 0..4 { scene.ripples[at].tempo = slower * (1 + at % 2) }
-  scene
-}
 
 pub fn remembered(tab: BrowserTab) -> Scene? {
   json.try_decode<Scene>(try tab.stored(:local, "scene"))

@@ -1,5 +1,6 @@
 import test_tabs { css }
-import ./helpers { expect_picture, link_to, open_loop, open_small, test_pool }
+import ./helpers { expect_picture, link_to, open_loop, open_small }
+import ./pool/samples { two_rhythm_lagoon }
 import ./pool/patch { Spot }
 import ./pool/presets { Preset }
 import ./pool/scene { Ripple }
@@ -81,7 +82,7 @@ test "patches that are just within the limits are let in" {
 
 test "a link that says nothing of the pace opens at 100%" {
   older = `{"ripples":[{"x":300,"y":400,"tempo":15}],"depth":45,"seconds":10,"patches":[]}`
-  tab = open_loop(test_pool())
+  tab = open_loop(two_rhythm_lagoon())
   tab.type("Pace", "50")
   tab.click("Ripples")
   tab.visit("/#pool={codec.base64(older)}")

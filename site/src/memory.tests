@@ -1,9 +1,8 @@
 import json
 import test_tabs { BrowserTab, css }
 import ./hands { drag_pace }
-import ./helpers {
-  expect_picture, lagoon_with, link_to, open_loop, open_paused, open_small, remembered, test_pool,
-}
+import ./helpers { expect_picture, link_to, open_loop, open_paused, open_small, remembered }
+import ./pool/samples { lagoon_with, two_rhythm_lagoon }
 import ./moves { Move }
 import ./pool/patch { Patch }
 import ./pool/presets { Preset }
@@ -31,7 +30,7 @@ test "a patch outlasts a preset, a change of shape, a reload and a link" {
 }
 
 test "the pace outlasts a reload and a link, but a preset puts it back until Undo" {
-  tab = open_loop(test_pool())
+  tab = open_loop(two_rhythm_lagoon())
   tab.type("Pace", "150")
   tab.click("Copy a link")
   (_, code) = (tab.copied() else "").cut('#')
@@ -40,13 +39,13 @@ test "the pace outlasts a reload and a link, but a preset puts it back until Und
     each_tab.click("Loop")
     expect each_tab.value("Pace") == "150"
     each_tab.type("Frame", "20")
-    expect_picture(each_tab, test_pool(), frame: 30)
+    expect_picture(each_tab, two_rhythm_lagoon(), frame: 30)
   }
 
   tab.click("Hammam")
   expect tab.value("Pace") == "100" and remembered(tab) == Preset.hammam.scene()
   tab.click("Undo")
-  expect tab.value("Pace") == "150" and remembered(tab) == test_pool(pace: 150)
+  expect tab.value("Pace") == "150" and remembered(tab) == two_rhythm_lagoon(pace: 150)
 }
 
 test "a remembered pool that says nothing of patches opens with none" {
@@ -57,7 +56,7 @@ test "a remembered pool that says nothing of patches opens with none" {
 }
 
 test "a remembered pool that says nothing of the pace opens at 100%" {
-  tab = open_loop(test_pool())
+  tab = open_loop(two_rhythm_lagoon())
   tab.type("Pace", "50")
   tab.click("Ripples")
   tab.store(

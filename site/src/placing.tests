@@ -1,9 +1,9 @@
 import test_tabs { BrowserTab, css }
 import ./hands { Hand }
 import ./helpers {
-  figures, glimpse, lagoon_with, open_patches, open_paused, pool, remembered, search_button,
-  wait_for_search,
+  figures, glimpse, open_patches, open_paused, pool, remembered, search_button, wait_for_search,
 }
+import ./pool/samples { lagoon_with }
 
 with test_tabs
 

@@ -1,9 +1,10 @@
 import test_tabs { BrowserTab, becomes_true, css, wait }
 import ./hands { drag_pace }
 import ./helpers {
-  expect_picture, lagoon_with, link_to, open_loop, open_small, remembered, search_button,
-  search_stopped, test_pool, wait_for_search,
+  expect_picture, link_to, open_loop, open_small, remembered, search_button, search_stopped,
+  wait_for_search,
 }
+import ./pool/samples { lagoon_with, two_rhythm_lagoon }
 import ./moves { Move }
 import ./pool/focus
 import ./pool/patch { Patch }
@@ -56,7 +57,7 @@ test "a search stops if the ripples change under it" {
 
 test "a drag of the pace hides the answer, and one Undo brings both back" {
   set_time_limit(120s)
-  tab = open_loop(test_pool())
+  tab = open_loop(two_rhythm_lagoon())
   tab.click(search_button)
   wait_for_search(tab)
   (answer, depth) = (tab.texts(css(".peak")), tab.value("Depth"))
@@ -72,7 +73,7 @@ test "a drag of the pace hides the answer, and one Undo brings both back" {
 }
 
 test "a search stops if the pace changes under it" {
-  tab = open_loop(test_pool())
+  tab = open_loop(two_rhythm_lagoon())
   tab.click(search_button)
   tab.type("Pace", "95")
   wait_for_search(tab)
@@ -110,7 +111,7 @@ test "calm water has no lines to sharpen" {
   expect tab.is_disabled(search_button)
 }
 
-test "nor has a pool that's covered by a patch" {
+test "a pool that's covered by a patch has no lines to sharpen" {
   width = each(99, 100)
   tab = open_small(address: link_to(lagoon_with([Patch { left: 0, top: 0, width, height: 100 }])))
   expect tab.is_disabled(search_button) == (width == 100)

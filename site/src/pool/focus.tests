@@ -2,7 +2,7 @@ import ./floor { Span }
 import ./patch { Spot }
 import ./rhythm { LoopSeconds, Tempo }
 import ./scene { Ripple, Strength }
-import ../helpers { test_pool }
+import ./samples { two_rhythm_lagoon }
 
 fn sharpest_depth(strength: Strength) -> Int {
   swell = Ripple { x: 500, y: 500, kind: :swell, heading: 90, wavelength: 16, reach: 60, strength }
@@ -45,8 +45,9 @@ test "a lone ripple's score doesn't depend on its rhythm or the loop's length" {
 
 // At 175% these make 7 and 14 cycles, which seven moments would always catch in the same pose.
 test "a score goes by the rhythms that the pace comes to" {
-  expect try_depth(test_pool(pace: 175), 115) == try_depth(test_pool(slower: 35), 115)
-  expect not are_alike(test_pool(pace: 95), test_pool())
+  expect try_depth(two_rhythm_lagoon(pace: 175), 115)
+    == try_depth(two_rhythm_lagoon(slower: 35), 115)
+  expect not are_alike(two_rhythm_lagoon(pace: 95), two_rhythm_lagoon())
 }
 
 // A line of light, and beside it a speck of this many suns.

@@ -2,7 +2,7 @@ import ./patch { Patch, Spot }
 import ./patch_model { is_inside }
 import ./presets { Preset }
 import ./scene { Kind, Ripple, Shape }
-import ../helpers { test_pool }
+import ./samples { two_rhythm_lagoon }
 
 test "a picture has its shape's size, and calm water meters as even" (shape: Shape) {
   picture = render(Scene { shape }, 0, 1)
@@ -250,14 +250,14 @@ test "with all ripples off, patches leave the meter at 1" {
 }
 
 test "at half the pace, the picture takes twice as long to get to the same place" {
-  expect render(test_pool(pace: 50), 60, 2) == render(test_pool(), 30, 2)
-  expect render(test_pool(pace: 50), 60, 2) != render(test_pool(), 60, 2)
+  expect render(two_rhythm_lagoon(pace: 50), 60, 2) == render(two_rhythm_lagoon(), 30, 2)
+  expect render(two_rhythm_lagoon(pace: 50), 60, 2) != render(two_rhythm_lagoon(), 60, 2)
 }
 
 test "at another pace, every frame is that of a pool whose rhythms were multiplied by hand" {
   set_time_limit(5m)
   (pace, slower) = each((150, 30), (25, 5), (200, 40))
-  (paced, by_hand) = (test_pool(pace: pace), test_pool(slower: slower))
+  (paced, by_hand) = (two_rhythm_lagoon(pace: pace), two_rhythm_lagoon(slower: slower))
   for frame in 0..360 {
     expect render(paced, u16(frame), 1) == render(by_hand, u16(frame), 1)
   }

@@ -40,7 +40,7 @@ test "the contrast is that of the brightest pixel that's drawn in the patch" (sc
   expect_as_drawn(scene, 1)
 }
 
-test "so it is in HD, for small patches in the soft edges of darker ones, on every glaze" {
+test "the contrast is as drawn in HD, for small patches in darker ones' soft edges, on every glaze" {
   set_time_limit(120s)
   glaze = Glaze.all[each(0..Glaze.all.size)]
   var draw = random.new(Int(glaze))
@@ -56,7 +56,7 @@ test "so it is in HD, for small patches in the soft edges of darker ones, on eve
   expect_as_drawn(Scene { glaze, tile_size: :large, patches }, 12)
 }
 
-test "the size with the brightest pixel decides" {
+test "of several sizes, the one with the brightest pixel decides the contrast" {
   // At one pixel to a centimeter the grout is too thin to show its full color.
   scene = Scene { patches: [Patch { ..Spot.icons.patch, darkening: 80 }] }
   expect contrast(scene, 0, [1]) > contrast(scene, 0, [12])

@@ -1,6 +1,7 @@
 import test_tabs { BrowserTab, css }
 import ../hands { tab_to }
-import ../helpers { expect_picture, link_to, open_loop, open_small, remembered, test_pool }
+import ../helpers { expect_picture, link_to, open_loop, open_small, remembered }
+import ../pool/samples { two_rhythm_lagoon }
 import ../pool/scene { Ripple, Scene }
 
 with test_tabs
@@ -11,13 +12,13 @@ fn rhythm_shown(tab: BrowserTab) -> Text {
 }
 
 test "the pace slows the picture, while each Rhythm keeps its figure and says what it comes to" {
-  tab = open_loop(test_pool())
+  tab = open_loop(two_rhythm_lagoon())
   expect tab.texts(css("[role=tabpanel] .shown")) == ["12 s", "100%"]
   tab.type("Pace", "50")
   expect tab.texts(css("[role=tabpanel] .shown")) == ["12 s", "50%"]
   tab.type("Frame", "60")
   expect tab.texts(css(".clock")) == ["2.0 / 12 s"]
-  expect_picture(tab, test_pool(), frame: 30)
+  expect_picture(tab, two_rhythm_lagoon(), frame: 30)
 
   tab.click("Ripples")
   for at, (given, paced, cycles) in [(20, 10, 2), (40, 20, 4), (20, 10, 2), (40, 20, 4)] {
@@ -56,14 +57,14 @@ fn rows(tab: BrowserTab) -> List<Text> {
 
 test "the Loop tab's rows are those of a pool whose rhythms were multiplied by hand" {
   (pace, slower, cycles) = each((150, 30, 6), (25, 5, 1), (200, 40, 8))
-  tab = open_loop(test_pool())
+  tab = open_loop(two_rhythm_lagoon())
   tab.type("Pace", "{pace}")
-  expect rows(tab) == rows(open_loop(test_pool(slower: slower)))
+  expect rows(tab) == rows(open_loop(two_rhythm_lagoon(slower: slower)))
   expect rows(tab)[..2] == ["Ripple 1 {cycles} → {cycles}", "Ripple 2 {2 * cycles} → {2 * cycles}"]
 }
 
 test "a ripple that's added later follows the pace, and keeps its rhythm when the pace goes back" {
-  tab = open_loop(test_pool())
+  tab = open_loop(two_rhythm_lagoon())
   tab.type("Pace", "50")
   for button in ["Ripples", "Add a ripple"] { tab.click(button) }
   tab.type("Rhythm", "20")
@@ -71,8 +72,8 @@ test "a ripple that's added later follows the pace, and keeps its rhythm when th
   tab.click("Loop")
   added = remembered(tab)?.ripples.get(4) else panic("there are five")
   untouched = Scene {
-    ..test_pool(),
-    ripples: test_pool().ripples + [Ripple { ..added, tempo: 20 }],
+    ..two_rhythm_lagoon(),
+    ripples: two_rhythm_lagoon().ripples + [Ripple { ..added, tempo: 20 }],
   }
 
   tab.type("Frame", "60")
@@ -85,13 +86,13 @@ test "a ripple that's added later follows the pace, and keeps its rhythm when th
   expect_picture(tab, untouched, frame: 60)
 }
 
-test "so does one that's switched on later" {
-  var scene = test_pool(pace: 50)
+test "a ripple that's switched on later follows the pace" {
+  var scene = two_rhythm_lagoon(pace: 50)
   scene.ripples[0].is_on = false
   tab = open_small(address: link_to(scene))
   tab.click("Rippling")
   tab.type("Frame", "60")
-  expect_picture(tab, test_pool(), frame: 30)
+  expect_picture(tab, two_rhythm_lagoon(), frame: 30)
 }
 
 test "going through every pace and back loses nothing, from the slowest rhythm to the fastest" {
@@ -128,7 +129,7 @@ test "on a phone a finger alone slides the pace to either end, as one step each"
   expect tab.value("Pace") == "100" and tab.is_disabled("Undo")
 }
 
-test "so does the keyboard alone" {
+test "the keyboard alone slides the pace to either end" {
   tab = open_small()
   tab_to(tab, "Ripples")
   tab.press("right")

@@ -1,9 +1,10 @@
 import test_tabs { BrowserTab, css }
 import ../hands { tab_to }
 import ../helpers {
-  expect_picture, figures, lagoon_with, meter, open_patches, open_small, remembered, search_button,
-  settle, wait_for_search,
+  expect_picture, figures, meter, open_patches, open_small, remembered, search_button, settle,
+  wait_for_search,
 }
+import ../pool/samples { lagoon_with }
 import ../pool/presets { Preset }
 
 with test_tabs
@@ -169,7 +170,7 @@ test "the keyboard alone can add a patch, move it, resize it, make it readable a
   expect remembered(tab) == Preset.lagoon.scene()
 }
 
-test "so can a finger, on a phone" {
+test "a finger alone can add a patch, move it, resize it, make it readable and remove it" {
   tab = open_small()
   for button in ["Patches", "Add Clock"] { tab.tap(button) }
 
