@@ -8,7 +8,8 @@ import sys
 sys.path.append("test")
 from support.browser import open_browser
 from support.page import OUTGROW_H264, Page
-from support.seams import DEEP_LAGOON, Video, any_pool, save_seamless
+from support.pools import DEEP_LAGOON, any_pool
+from support.videos import Video, save_seamless
 
 PRESETS = {"Lagoon": 12, "Lido": 12, "Raindrops": 6, "Shallows": 12, "Hammam": 15, "Night swim": 20}
 

@@ -8,7 +8,7 @@ import sys
 sys.path.append("test")
 from support.browser import open_browser
 from support.page import SHAPES, Page
-from support.pictures import check_video
+from support.videos import check_video
 
 for shape in SHAPES:
     for size in ["Small", "HD", "4K"]:

@@ -8,8 +8,8 @@ import sys
 sys.path.append("test")
 from support.browser import open_browser
 from support.page import OUTGROW_H264, Page
-from support.patches import LAGOON, check_video_with_icons
-from support.seams import BUSIEST
+from support.pools import BUSIEST, LAGOON
+from support.videos import check_video_with_icons
 
 for codec, setup in [("H.264", ""), ("VP9", OUTGROW_H264)]:
     for name, scene in [("Lagoon", LAGOON), ("the busiest water", BUSIEST)]:

@@ -2,8 +2,8 @@
 """In a saved still a patch is calm to the byte, has no outline, and reads as the page says."""
 from support.browser import open_browser
 from support.page import Page
-from support.patches import CLOCK, ICONS, LAGOON, Stills, make_readable, shown_contrast, with_ripples_off
-from support.seams import BUSIEST, ring
+from support.pools import BUSIEST, CLOCK, ICONS, LAGOON, ring, with_ripples_off
+from support.stills import Stills
 
 with open_browser() as browser:
     page = Page(browser)
@@ -11,14 +11,14 @@ with open_browser() as browser:
     calm, plain = stills.of(with_ripples_off(LAGOON)), stills.of(LAGOON, 150)
     for frame in (0, 150):
         patched = stills.of({**LAGOON, "patches": [ICONS]}, frame)
-        assert stills.distance(patched, calm, [0, 0, 288, 1080]) == 0, f"frame {frame} isn't calm"
+        assert stills.difference(patched, calm, [0, 0, 288, 1080]) == 0, f"frame {frame} isn't calm"
     for first in (468, 1860):
-        distance = stills.distance(patched, plain, [first, 0, 1920 - first, 1080])
-        assert distance < 2, f"from column {first} on, the picture is {distance:.2f} levels off"
+        difference = stills.difference(patched, plain, [first, 0, 1920 - first, 1080])
+        assert difference < 2, f"from column {first} on, the picture is {difference:.2f} levels off"
 
-    assert shown_contrast(page) == 2.1 <= stills.contrast(patched, [0, 0, 288, 1080])
-    make_readable(page)
-    shown, drawn = shown_contrast(page), stills.contrast(stills.save("5K"), [0, 0, 768, 2880])
+    assert page.shown_contrast() == 2.1 <= stills.contrast(patched, [0, 0, 288, 1080])
+    page.make_readable()
+    shown, drawn = page.shown_contrast(), stills.contrast(stills.save("5K"), [0, 0, 768, 2880])
     assert shown <= drawn < shown + 0.1, f"the page says {shown}, and the still has {drawn}"
 
     wildest = {
@@ -29,5 +29,5 @@ with open_browser() as browser:
     }
 
     patched, calm = stills.of(wildest, 23), stills.of(with_ripples_off(wildest))
-    assert stills.distance(patched, calm, [216, 240, 648, 480]) == 0, "light has strayed into the patch"
-    assert stills.distance(patched, calm, [216, 800, 648, 480]) > 5, "the water is calm outside it too"
+    assert stills.difference(patched, calm, [216, 240, 648, 480]) == 0, "light has strayed into the patch"
+    assert stills.difference(patched, calm, [216, 800, 648, 480]) > 5, "the water is calm outside it too"

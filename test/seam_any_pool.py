@@ -2,7 +2,8 @@
 """No pool's video snaps. slow/every_seam.py tries many more."""
 from support.browser import open_browser
 from support.page import OUTGROW_H264, Page
-from support.seams import any_pool, save_seamless
+from support.pools import any_pool
+from support.videos import save_seamless
 
 for seed, setup in [(1, ""), (2, ""), (3, OUTGROW_H264)]:
     with open_browser() as browser:

@@ -2,7 +2,8 @@
 """The busiest water's video is as detailed in one frame as in the next, and calm water's is small."""
 from support.browser import open_browser
 from support.page import Page
-from support.seams import BUSIEST, save_seamless
+from support.pools import BUSIEST
+from support.videos import save_seamless
 
 with open_browser() as browser:
     video = save_seamless(Page(browser), "the busiest water", BUSIEST)

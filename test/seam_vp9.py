@@ -2,7 +2,8 @@
 """The busiest water's video is as detailed in one frame as in the next, in VP9 too."""
 from support.browser import open_browser
 from support.page import OUTGROW_H264, Page
-from support.seams import BUSIEST, save_seamless
+from support.pools import BUSIEST
+from support.videos import save_seamless
 
 with open_browser() as browser:
     video = save_seamless(Page(browser, setup=OUTGROW_H264), "the busiest water", BUSIEST)

@@ -2,8 +2,10 @@
 """A video that's asked for during a search is of the depth that the search finds."""
 from support.browser import open_browser
 from support.page import Page
-from support.patches import LAGOON, Stills
-from support.pictures import MOST_DISTANCE, SEEK_VIDEO, SKETCH, distance, open_file
+from support.pictures import MOST_DISTANCE, distance
+from support.pools import LAGOON
+from support.stills import Stills
+from support.videos import Player
 
 with open_browser() as browser:
     page = Page(browser)
@@ -13,8 +15,6 @@ with open_browser() as browser:
     file = page.save("mp4", "Small")
     assert page.text(".peak") == "110 cm"
 
-    still = open_file(browser, "img", browser.downloads / stills.save()).run(SKETCH, "img", page.shape)
-    player = open_file(browser, "video", file)
-    player.run(SEEK_VIDEO, 0)
-    apart = distance(player.run(SKETCH, "video", page.shape), still)
+    still = stills.sketch(stills.save())
+    apart = distance(Player(page, file).sketch(0), still)
     assert apart < MOST_DISTANCE, f"the video is {apart:.1f} levels from a still at 110 cm"

@@ -70,6 +70,13 @@ class Page(Tab):
     def seek(self, frame):
         self.run(SLIDE, "Frame", frame)
 
+    def shown_contrast(self):
+        return float(until("the contrast", lambda: self.text(".readability strong")))
+
+    def make_readable(self):
+        self.click("Patches", "Make white text readable")
+        until("readable text", lambda: self.shown_contrast() >= 4.5)
+
     def pixels_at(self, size):
         return [side * ZOOMS[size] for side in self.shape]
 

@@ -1,4 +1,4 @@
-"""Opens saved files in the browser, and compares their pictures with the page's canvas."""
+"""Compares pictures, whether they're on the page's canvas or in a saved file."""
 from .browser import Tab, until
 from .page import FRAME_COUNT
 
@@ -19,6 +19,13 @@ SKETCH = """(selector, [columns, rows]) => {
   return { size: [width, height], levels: Array.from(sums, sum => Math.round(sum / zoom ** 2)) }
 }"""
 
+# The mean difference between two lists of pixels in red, green or blue, whichever is greatest.
+DIFFERENCE = """(one, other) => {
+  const sums = [0, 0, 0, 0]
+  for (let at = 0; at < one.length; at++) sums[at % 4] += Math.abs(one[at] - other[at])
+  return 4 * Math.max(...sums.slice(0, 3)) / one.length
+}"""
+
 OPEN = """async (tag, name) => {
   const viewer = document.body.appendChild(document.createElement(tag))
   viewer.src = URL.createObjectURL(await (await fetch(`/downloads/${name}`)).blob())
@@ -28,13 +35,6 @@ OPEN = """async (tag, name) => {
   })
 }"""
 
-SEEK_VIDEO = """frame => new Promise((done, fail) => {
-  const video = document.querySelector("video")
-  video.onseeked = () => done()
-  video.onerror = () => fail(new Error(video.error.message))
-  video.currentTime = (frame + 0.5) / 30
-})"""
-
 # The canvas is coarser than a file, which puts their sketches of one frame about 2.5 levels apart.
 # The next frame is about 6 away.
 MOST_DISTANCE = 3.2
@@ -43,6 +43,15 @@ MOST_DISTANCE = 3.2
 def distance(one, other):
     """The average difference between two sketches, in levels from 0 to 255."""
     return sum(abs(a - b) for a, b in zip(one["levels"], other["levels"])) / len(one["levels"])
+
+
+def expect_frame(what, sketch, three_frames):
+    """Expects a sketch to be near the middle one of three frames, and nearer than to the others."""
+    before, own, after = (distance(sketch, frame) for frame in three_frames)
+    assert own < min(before, after, MOST_DISTANCE), (
+        f"{what} is {own:.1f} levels from the right frame, "
+        f"and {before:.1f} and {after:.1f} from those on either side"
+    )
 
 
 def frames_on_screen(page, count=FRAME_COUNT):
@@ -65,24 +74,3 @@ def open_file(browser, tag, file):
     viewer.visit("/blank.html")
     viewer.run(OPEN, tag, file.name)
     return viewer
-
-
-def check_video(page, size, frames=range(FRAME_COUNT)):
-    """Saves a video, expects one loop with these frames in their places, and gives its codec."""
-    on_screen = frames_on_screen(page)
-    file = page.save("mp4", size)
-    player = open_file(page.browser, "video", file)
-    seconds = player.run("() => document.querySelector('video').duration")
-    assert seconds == 2, f"{file.name} lasts {seconds} s"
-    for frame in frames:
-        player.run(SEEK_VIDEO, frame)
-        played = player.run(SKETCH, "video", page.shape)
-        assert played["size"] == page.pixels_at(size), f"{file.name} is {played['size']}"
-        before, own, after = (
-            distance(played, on_screen[(frame + step) % FRAME_COUNT]) for step in (-1, 0, 1)
-        )
-        assert own < min(before, after, MOST_DISTANCE), (
-            f"frame {frame} of {file.name} is {own:.1f} levels from the page's, "
-            f"and {before:.1f} and {after:.1f} from those on either side"
-        )
-    return file.read_bytes().partition(b"stsd")[2][12:16]

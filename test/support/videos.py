@@ -1,16 +1,25 @@
-"""Decodes a saved video, and judges how evenly its detail runs round the loop."""
-import random
+"""Saves videos, plays them, and judges how evenly their detail runs round the loop."""
 import struct
 
 from .browser import Tab
-from .page import SHAPES
+from .page import FRAME_COUNT
+from .pictures import DIFFERENCE, SKETCH, expect_frame, frames_on_screen, open_file
+from .pools import ICONS
+
+SEEK_VIDEO = """frame => new Promise((done, fail) => {
+  const video = document.querySelector("video")
+  video.onseeked = () => done()
+  video.onerror = () => fail(new Error(video.error.message))
+  video.currentTime = (frame + 0.5) / 30
+})"""
 
 # A frame's detail is the mean difference in red, green and blue between each pixel and the one on
-# its left. Its change is the mean difference from the frame before, in whichever of those colors
-# changed most, and is measured in a patch, if that's given as a box of pixels.
+# its left. Its change is its DIFFERENCE from the frame before, and is measured in a patch, if that's
+# given as a box of pixels.
 MEASURE = """async (name, config, samples, patch) => {
   const file = await (await fetch(`/downloads/${name}`)).blob()
   const [details, changes] = [[], []]
+  const difference = %s
   let first, last
   const measure = frame => {
     const [width, height] = [frame.displayWidth, frame.displayHeight]
@@ -20,15 +29,9 @@ MEASURE = """async (name, config, samples, patch) => {
     details.push(total(pen.getImageData(0, 0, width, height).data, width) / 3 / (width - 1) / height)
     if (!patch) return
     const levels = pen.getImageData(...patch).data
-    if (last) changes.push(change(last, levels))
+    if (last) changes.push(difference(last, levels))
     first ??= levels
     last = levels
-  }
-
-  const change = (before, after) => {
-    const sums = [0, 0, 0, 0]
-    for (let at = 0; at < before.length; at++) sums[at % 4] += Math.abs(before[at] - after[at])
-    return 4 * Math.max(...sums) / before.length
   }
 
   const total = (levels, width) => {
@@ -49,53 +52,34 @@ MEASURE = """async (name, config, samples, patch) => {
   }
 
   await decoder.flush()
-  if (patch) changes.push(change(last, first))
+  if (patch) changes.push(difference(last, first))
   return [details, changes]
-}"""
+}""" % DIFFERENCE
 
 
-def ring(x, y, wavelength, tempo, reach, strength=50):
-    return dict(x=x, y=y, wavelength=wavelength, tempo=tempo, reach=reach, strength=strength)
+def check_video(page, size, frames=range(FRAME_COUNT)):
+    """Saves a video, expects one loop with these frames in their places, and gives its codec."""
+    on_screen = frames_on_screen(page)
+    file = page.save("mp4", size)
+    player = Player(page, file)
+    assert player.seconds == 2, f"{file.name} lasts {player.seconds} s"
+    for frame in frames:
+        played = player.sketch(frame)
+        assert played["size"] == page.pixels_at(size), f"{file.name} is {played['size']}"
+        three_frames = [on_screen[(frame + step) % FRAME_COUNT] for step in (-1, 0, 1)]
+        expect_frame(f"frame {frame} of {file.name}", played, three_frames)
+    return file.read_bytes().partition(b"stsd")[2][12:16]
 
 
-DEEP = {"depth": 300, "sun_height": 30}
-DEEP_LAGOON = {
-    **DEEP,
-    "ripples": [
-        ring(190, 280, 20, 17, 120),
-        ring(780, 220, 15, 21, 120),
-        ring(560, 780, 24, 14, 120),
-        ring(240, 740, 10, 26, 110, 35),
-    ],
-}
-
-BUSIEST = {
-    **DEEP,
-    "seconds": 2,
-    "ripples": [ring(x, y, 8, 90, 160, 100) for x in (200, 400, 600, 800) for y in (300, 700)],
-}
-
-
-def any_pool(seed):
-    """A pool in a two-second loop, from anywhere in the range of each setting."""
-    draw = random.Random(seed)
-    ranges = [(0, 1000), (0, 1000), (8, 60), (1, 90), (20, 160), (1, 100)]
-    return {
-        "seconds": 2,
-        "ripples": [
-            {
-                **ring(*(draw.randint(*span) for span in ranges)),
-                "kind": draw.choice(["rings", "swell"]),
-                "heading": draw.randrange(360),
-            }
-            for _ in range(draw.randint(1, 8))
-        ],
-        "depth": draw.randrange(20, 301, 5),
-        "sun_height": draw.randint(30, 90),
-        "shape": draw.choice(list(SHAPES)),
-        "glaze": draw.choice(["aqua", "lido", "cobalt", "jade", "sand", "rose", "lilac", "slate"]),
-        "tile_size": draw.choice(["mosaic", "small", "large"]),
-    }
+def check_video_with_icons(page, what, scene):
+    """Saves a Small video with a readable Icons patch, and expects it to hold still and not snap."""
+    page.show({**scene, "patches": [ICONS]})
+    page.make_readable()
+    video = Video(page.browser, page.save("mp4", "Small"), patch=[0, 0, 192, 720])
+    video.expect_no_snap(what, 30 * scene.get("seconds", 12))
+    assert len(video.changes) == len(video.details)
+    assert max(video.changes) < 1.5, f"the patch in {what} changes by {max(video.changes):.2f} levels"
+    return video
 
 
 def save_seamless(page, what, scene, size="Small"):
@@ -110,7 +94,21 @@ def save_seamless(page, what, scene, size="Small"):
     return video
 
 
+class Player:
+    """A saved video in Chromium's own player."""
+
+    def __init__(self, page, file):
+        self.tab, self.shape = open_file(page.browser, "video", file), page.shape
+        self.seconds = self.tab.run("() => document.querySelector('video').duration")
+
+    def sketch(self, frame):
+        self.tab.run(SEEK_VIDEO, frame)
+        return self.tab.run(SKETCH, "video", self.shape)
+
+
 class Video:
+    """A saved video, with every frame decoded and measured."""
+
     def __init__(self, browser, file, patch=None):
         data = file.read_bytes()
         self.size, header = len(data), data[: data.index(b"mdat")]
